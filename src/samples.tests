@@ -1,7 +1,8 @@
 // Shapes and comparisons that several modules' tests share.
+import random
 import vectors { vec3 }
 import ./body { Block }
-import ./geometry { Matrix, Vector, yaw_pitch_roll }
+import ./geometry { Matrix, Rotation, Vector, yaw_pitch_roll }
 
 pub fn block(size: [F64; 3], center: [F64; 3], mass: F64) -> Block {
   Block(
@@ -16,4 +17,30 @@ pub fn is_near(a: Vector, b: Vector, tolerance: F64) -> Bool { (a - b).length() 
 
 pub fn is_near_matrix(a: Matrix, b: Matrix, tolerance: F64) -> Bool {
   is_near(a.x, b.x, tolerance) and is_near(a.y, b.y, tolerance) and is_near(a.z, b.z, tolerance)
+}
+
+pub fn uniform(edit rng: random.Rng, low: F64, high: F64) -> F64 {
+  low + (high - low) * rng.float()
+}
+
+pub fn random_vector(edit rng: random.Rng, low: F64, high: F64) -> Vector {
+  vec3(uniform(edit rng, low, high), uniform(edit rng, low, high), uniform(edit rng, low, high))
+}
+
+pub fn random_rotation(edit rng: random.Rng) -> Rotation {
+  angles = random_vector(edit rng, -180, 180)
+  yaw_pitch_roll(angles.x, angles.y, angles.z)
+}
+
+// Boxes and panels of a CubeSat's size, at any angle, which often run through each other.
+pub fn random_blocks(edit rng: random.Rng, count: Size) -> List<Block> {
+  var blocks = List<Block>()
+  for _ in 0..count {
+    var size = random_vector(edit rng, 0.05, 0.3)
+    if rng.chance(0.3) { size.z = 0 }
+    center = random_vector(edit rng, -0.15, 0.15)
+    blocks.push(Block(size, center, random_rotation(edit rng), uniform(edit rng, 0.1, 2)))
+  }
+
+  blocks
 }
