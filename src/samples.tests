@@ -1,8 +1,10 @@
 // Shapes and comparisons that several modules' tests share.
 import random
 import vectors { vec3 }
+import ./attitude { Attitude }
 import ./body { Block }
 import ./geometry { Matrix, Rotation, Vector, yaw_pitch_roll }
+import ./twist { Conditions, Orbit }
 
 pub fn block(size: [F64; 3], center: [F64; 3], mass: F64) -> Block {
   Block(
@@ -43,4 +45,12 @@ pub fn random_blocks(edit rng: random.Rng, count: Size) -> List<Block> {
   }
 
   blocks
+}
+
+pub fn facing(yaw_deg: F64, pitch_deg: F64, roll_deg: F64) -> Attitude {
+  Attitude { rotation: yaw_pitch_roll(yaw_deg, pitch_deg, roll_deg) }
+}
+
+pub fn air(density: F64, damping: F64 = 0) -> Conditions {
+  Conditions { orbit: Orbit.at_altitude(400), density, drag_coefficient: 2.2, damping }
 }
