@@ -1,0 +1,45 @@
+// Newton's method, from one starting attitude to a balance.
+import ./attitude { Attitude }
+import ./geometry { Matrix }
+import ./singular { Decomposition }
+import ./twist { Model }
+
+// As shares of the model's scale: a twist that's too weak to count, and one that's only rounding.
+const negligible = 1e-8
+const rounding = 1e-13
+
+const longest_turn = 0.5  // radians
+const most_steps = 40
+
+// An attitude with no net twist.
+pub data Rest {
+  attitude: Attitude,
+  is_loose: Bool,  // It can turn about some axis and meet no twist, so its neighbors balance too.
+}
+
+pub fn is_balanced(model: Model, attitude: Attitude) -> Bool {
+  model.net_twist(attitude).length() <= negligible * model.scale
+}
+
+pub fn is_loose(model: Model, slope: Matrix) -> Bool {
+  Decomposition(slope).smallest_value() <= negligible * model.scale
+}
+
+// Returns none if it doesn't arrive. A step is taken even if it makes the twist larger, because
+// insisting on progress would trap many starts where the twist is small but never zero.
+pub fn settle(model: Model, start: Attitude) -> Rest? {
+  claim if result is some(rest) { is_balanced(model, rest.attitude) }
+
+  var attitude = start
+  for _ in 0..most_steps {
+    slope = model.slope(attitude)
+    turn = Decomposition(slope).solve(-model.net_twist(attitude), negligible * model.scale)
+    attitude = attitude.turned(turn * (longest_turn / max(turn.length(), longest_turn)))
+    if slope.apply(turn).length() <= rounding * model.scale {
+      if not is_balanced(model, attitude) { return none }
+      return Rest { attitude, is_loose: is_loose(model, slope) }
+    }
+  }
+
+  none
+}
