@@ -1,4 +1,5 @@
 // Which way a satellite faces, relative to its orbit.
+import math { pi }
 import extra/space { Quat }
 import ./geometry { Rotation, Vector, x_axis, y_axis, z_axis }
 
@@ -15,4 +16,25 @@ pub fn Attitude.down(self) -> Vector { @rotation.inverse().rotate(z_axis) }
 pub fn Attitude.turned(self, turn: Vector) -> Attitude {
   rotation = @rotation.times(Quat.from_rotation_vector(turn)).normalize()
   Attitude { rotation: rotation else panic("a turn is finite") }
+}
+
+// The attitude after half a turn about the direction of flight. Every twist is the same in both.
+pub fn Attitude.rolled_over(self) -> Attitude { @turned(@ahead() * pi) }
+
+// Returns 1 for the same rotation and 0 for one that's half a turn away. A quaternion and its
+// negative are the same rotation.
+pub fn Attitude.closeness(self, other: Attitude) -> F64 {
+  (a, b) = (@rotation.parts, other.rotation.parts)
+  (a[0] * b[0] + a[1] * b[1] + a[2] * b[2] + a[3] * b[3]).abs()
+}
+
+const same_closeness = (0.01 / 2).to_radians().cos()
+
+// Attitudes within a hundredth of a degree count as the same rotation.
+pub fn Attitude.is_same(self, other: Attitude) -> Bool { @closeness(other) >= same_closeness }
+
+// Returns the angle in degrees from straight down to `camera`, a direction in the satellite's
+// coordinates. It's rounded to a millionth of a degree, so that rounding errors don't break ties.
+pub fn Attitude.aim_error(self, camera: Vector) -> F64 {
+  space.angle_between(camera, @down()).to_degrees().round_to(6)
 }

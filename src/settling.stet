@@ -1,6 +1,6 @@
 // Newton's method, from one starting attitude to a balance.
 import ./attitude { Attitude }
-import ./geometry { Matrix }
+import ./geometry { Matrix, origin }
 import ./singular { Decomposition }
 import ./twist { Model }
 
@@ -33,8 +33,16 @@ pub fn settle(model: Model, start: Attitude) -> Rest? {
   var attitude = start
   for _ in 0..most_steps {
     slope = model.slope(attitude)
-    turn = Decomposition(slope).solve(-model.net_twist(attitude), negligible * model.scale)
-    attitude = attitude.turned(turn * (longest_turn / max(turn.length(), longest_turn)))
+    parts = Decomposition(slope).solve(-model.net_twist(attitude), negligible * model.scale)
+
+    // Each part is shortened by itself. In thick air the roll is held far more weakly than the
+    // heading, and a wild step in roll would otherwise shrink the heading's step to nothing.
+    var turn = origin
+    for part in parts {
+      turn += part * (longest_turn / max(part.length(), longest_turn))
+    }
+
+    attitude = attitude.turned(turn)
     if slope.apply(turn).length() <= rounding * model.scale {
       if not is_balanced(model, attitude) { return none }
       return Rest { attitude, is_loose: is_loose(model, slope) }

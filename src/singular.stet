@@ -39,15 +39,15 @@ pub fn Decomposition.smallest_value(self) -> F64 {
   min(@outputs[0].length(), min(@outputs[1].length(), @outputs[2].length()))
 }
 
-// Returns the shortest vector that the matrix takes nearest to `target`. Singular values of up to
-// `floor` count as zero.
-pub fn Decomposition.solve(self, target: Vector, floor: F64) -> Vector {
-  var answer = origin
+// Returns the shortest vector that the matrix takes nearest to `target`, as one part along each
+// input. Singular values of up to `floor` count as zero.
+pub fn Decomposition.solve(self, target: Vector, floor: F64) -> [Vector; 3] {
+  var parts = [origin; 3]
   for i, output in @outputs {
     if output.length() > floor {
-      answer += @inputs[i] * (output.dot(target) / output.length_squared())
+      parts[i] = @inputs[i] * (output.dot(target) / output.length_squared())
     }
   }
 
-  answer
+  parts
 }

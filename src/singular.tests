@@ -11,11 +11,11 @@ test "solves for the directions that are above the floor, and leaves the others 
   parts = Decomposition(matrix)
   expect parts.smallest_value().is_near(smallest, 1e-14)
 
-  answer = parts.solve(after.rotate(vec3(2.0, smallest, 6.0)), 1e-9)
+  [a, b, c] = parts.solve(after.rotate(vec3(2.0, smallest, 6.0)), 1e-9)
   expected = vec3(1.0, if smallest > 1e-9 { 1.0 } else { 0.0 }, -2.0)
-  expect is_near(before.rotate(answer), expected, 1e-8)
+  expect is_near(before.rotate(a + b + c), expected, 1e-8)
 }
 
 test "a matrix of zeros has the answer zero" {
-  expect Decomposition(matrix_of(_ => origin)).solve(x_axis, 0) == origin
+  expect Decomposition(matrix_of(_ => origin)).solve(x_axis, 0) == [origin; 3]
 }

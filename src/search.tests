@@ -1,0 +1,52 @@
+import random
+import vectors { vec3 }
+import ./body { Block, Body }
+import ./geometry { origin, z_axis }
+import ./samples { air, block, facing, random_blocks, random_rotation }
+
+test "no attitude is far from a start" {
+  var rng = random.new(1)
+  starts = starting_attitudes(300)
+  for _ in 0..2000 {
+    target = Attitude { rotation: random_rotation(edit rng) }
+    expect starts.any(start => start.closeness(target) > (35.0 / 2).to_radians().cos())
+  }
+}
+
+test "a rotation is kept once, however it's written" {
+  rests = [facing(10, 0, 0), facing(0, 0, 180), facing(370, 0, 0), facing(180, 180, 0)].map(
+    attitude => Rest { attitude, is_loose: false }
+  )
+  expect merge(rests) == [rests[0], rests[1]]
+}
+
+test "in a vacuum, a box has just the 24 balances that line its edges up with the orbit" {
+  var rng = random.new(each(0..5))
+  turn = random_rotation(edit rng)
+  size = each(vec3(0.2, 0.1, 0.3), vec3(0.01, 0.011, 5.0), vec3(0.1, 0.10001, 0.10002))
+  model = Model(Body([Block(size, origin, turn, 4)]), air(0))
+  rests = find_rests(model, z_axis, starting_attitudes(300))
+  expect rests.size == 24
+  for square in starting_attitudes(0) {
+    expected = Attitude { rotation: square.rotation.times(turn.inverse()) }
+    expect rests.any(rest => rest.attitude.is_same(expected) and not rest.is_loose)
+  }
+}
+
+// By the Poincaré-Hopf theorem, the signs of the slopes' determinants add up to 0 over all the
+// balances of any twist. So a balance that's missed, or listed twice, shows in the sum.
+test "the signs of a lopsided satellite's balances cancel" {
+  set_time_limit(120s)
+  var rng = random.new(each(0..10))
+  model = Model(Body(random_blocks(edit rng, 3)), air(each(1e-14, 3e-13, 1e-10, 1e-8)))
+  rests = find_rests(model, z_axis, starting_attitudes(300))
+  expect rests.size >= 8
+  expect rests.count(rest => model.slope(rest.attitude).determinant() > 0) * 2 == rests.size
+  expect rests.map(rest => rest.attitude.aim_error(z_axis)).is_sorted()
+}
+
+test "a single start finds a balance and its twin" {
+  model = Model(Body([block([0.2, 0.1, 0.3], [0, 0, 0], 4)]), air(1e-12))
+  rests = find_rests(model, z_axis, [facing(5, 5, 5)])
+  expect rests.map(rest => rest.attitude.aim_error(z_axis)) == [0.0, 180.0]
+}
