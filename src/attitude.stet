@@ -18,6 +18,11 @@ pub fn Attitude.turned(self, turn: Vector) -> Attitude {
   Attitude { rotation: rotation else panic("a turn is finite") }
 }
 
+// Returns the shortest turn from this attitude to the other.
+pub fn Attitude.turn_to(self, other: Attitude) -> Vector {
+  @rotation.inverse().times(other.rotation).to_rotation_vector()
+}
+
 // The attitude after half a turn about the direction of flight. Every twist is the same in both.
 pub fn Attitude.rolled_over(self) -> Attitude { @turned(@ahead() * pi) }
 

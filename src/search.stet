@@ -3,6 +3,7 @@ import math { tau }
 import parallel
 import extra/space { Quat }
 import ./attitude { Attitude }
+import ./families { thin_out }
 import ./geometry { Vector, yaw_pitch_roll }
 import ./settling { Rest, is_balanced, settle }
 import ./twist { Model }
@@ -69,5 +70,5 @@ pub fn find_rests(model: Model, camera: Vector, starts: [Attitude]) -> List<Rest
   // Every balance has a twin that's rolled over, so an upside-down one is never left to luck.
   found += settle_all(model, found.map(rest => rest.attitude.rolled_over()))
   found.sort_by(rest => rest.attitude.aim_error(camera))
-  merge(found)
+  merge(thin_out(model, found))
 }

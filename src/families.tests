@@ -1,0 +1,39 @@
+import vectors { vec3 }
+import ./body { Block, Body }
+import ./geometry { origin, yaw_pitch_roll, z_axis }
+import ./samples { air, block }
+import ./search { find_rests, starting_attitudes }
+
+fn rests_of(blocks: [Block], density: F64) -> List<Rest> {
+  find_rests(Model(Body(blocks), air(density)), z_axis, starting_attitudes(300))
+}
+
+test "a square box has a family for each of the six ways that its long axis can lie" {
+  rests = rests_of([block([0.1, 0.1, 0.3], [0, 0, 0], 4)], each(0.0, 1e-12))
+  expect rests.all(rest => rest.is_loose)
+  expect rests.map(rest => rest.attitude.aim_error(z_axis)) == [0.0, 90, 90, 90, 90, 180]
+}
+
+test "a cube balances in every attitude, which is one family" {
+  expect rests_of([block([0.1, 0.1, 0.1], [0, 0, 0], 1)], 1e-12).size == 1
+}
+
+test "a tilted square box is listed by the member that aims the camera best" {
+  rests = rests_of([Block(vec3(0.1, 0.1, 0.3), origin, yaw_pitch_roll(10, 30, 0), 4)], 0)
+  errors = rests.map(rest => rest.attitude.aim_error(z_axis))
+  expect errors.size == 6 and errors[0] == 30 and errors[5] == 150
+  expect errors[1..5].all(error => error.is_near(60, 0.5))
+}
+
+// Drag leans it further when a corner is ahead than when a face is, so its families are wavy.
+test "a square satellite with a weight on a thread has as few families in air" {
+  parts = [block([0.1, 0.1, 0.3], [0, 0, 0], 4), block([0, 0, 0], [0, 0, -0.8], 0.1)]
+  rests = rests_of(parts, each(1e-13, 3e-13))
+  expect rests.size == 6 and rests.all(rest => rest.is_loose)
+}
+
+test "the shadow on a boom holds a square satellite faintly, with a face or a corner ahead" {
+  parts = [block([0.1, 0.1, 0.3], [0, 0, 0], 4), block([0.01, 0.01, 1], [0, 0, -0.65], 0.1)]
+  upright = rests_of(parts, 1e-13).filter(rest => rest.attitude.aim_error(z_axis) < 45)
+  expect upright.size == 8 and upright.all(rest => not rest.is_loose)
+}
