@@ -1,0 +1,64 @@
+import ./body { Block, Body }
+import ./samples { air, block, facing }
+import ./settling { settle }
+
+fn verdict(blocks: [Block], density: F64, damping: F64 = 0) -> Stability {
+  model = Model(Body(blocks), air(density, damping))
+  assess(model, settle(model, facing(0, 0, 0)) else panic("it settles"))
+}
+
+// The classic chart for gravity alone, with its Lagrange and DeBra-Delp regions.
+test "in a vacuum, every shape of box agrees with the textbook" {
+  var seen = Set<Text>()
+  for width in 1..40 {
+    for height in 1..40 {
+      (x, y, z) = (1.003, F64(width) / 13.1, F64(height) / 12.7)
+      (roll, pitch, yaw) = (y * y + z * z, x * x + z * z, x * x + y * y)
+      (k1, k3) = ((pitch - yaw) / roll, (pitch - roll) / yaw)
+      b = 1 + 3 * k1 + k1 * k3
+      is_steady = roll > yaw and k1 * k3 > 0 and b > 0 and b * b > 16 * k1 * k3
+
+      found = verdict([block([x, y, z], [0, 0, 0], 3)], 0)
+      if not is_steady {
+        expect found is :grows(_)
+      } else {
+        expect found == if k1 > 0 { :stable } else { :fragile }
+        seen.add("{found}")
+      }
+    }
+  }
+
+  expect seen.size == 2
+}
+
+test "a box that lies along its path falls at the textbook's rate" {
+  :grows(orbits) = verdict([block([3, 1, 2], [0, 0, 0], 3)], 0) else panic("it falls")
+  expect orbits.is_near(2.0.ln() / (tau * (3.0 * (9 - 4) / (9 + 4)).sqrt()), 1e-12)
+}
+
+test "no damping is heavy enough to make a fall look stable" {
+  damping = each(1e-9, 1e-3, 1.0, 1e6)
+  expect verdict([block([0.1, 0.2, 0.05], [0, 0, 0], 3)], 0, damping) is :grows(_)
+  expect verdict([block([0.2, 0.1, 0.3], [0, 0, 0], 3)], 0, damping) == :stable
+}
+
+test "a square box drifts when it's upright, and falls when it lies down" {
+  density = each(0.0, 1e-12)
+  expect verdict([block([0.1, 0.1, 0.3], [0, 0, 0], 3)], density) == :drifts
+  expect verdict([block([0.3, 0.1, 0.1], [0, 0, 0], 3)], density) is :grows(_)
+  expect verdict([block([0.1, 0.1, 0.1], [0, 0, 0], 3)], density) == :drifts
+}
+
+test "thick air holds a dart that's heavy in front, though gravity would topple it" {
+  dart = [block([0.3, 0.1, 0.12], [0, 0, 0], 3), block([0, 0, 0], [0.1, 0, 0], 1)]
+  expect verdict(dart, 1e-14) is :grows(_)
+  expect verdict(dart, each(1e-11, 1e-9, 1e-7)) == :stable
+
+  backward = [dart[0], block([0, 0, 0], [-0.1, 0, 0], 1)]
+  expect verdict(backward, 1e-11) is :grows(_)
+}
+
+test "a symmetric satellite that leans on a crease is stable without damping" {
+  parts = [block([0.2, 0.1, 0.3], [0, 0, 0], 4), block([0.01, 0.01, 1], [0, 0, -0.65], 0.1)]
+  expect verdict(parts, each(1e-18, 1e-17, 1e-16, 1e-15, 1e-14, 1e-13)) == :stable
+}
