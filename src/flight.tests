@@ -1,0 +1,105 @@
+// Checks the stability verdicts by flying the satellite, with the full equations of motion and
+// none of the linear theory.
+import math { tau }
+import random
+import extra/space { Quat }
+import ./attitude { Attitude }
+import ./body { Body }
+import ./geometry { Vector, x_axis, y_axis, z_axis }
+import ./samples { air, block, facing, random_blocks }
+import ./search { find_rests, starting_attitudes }
+import ./settling { settle }
+import ./stability { assess }
+import ./twist { Model }
+
+// The satellite's quaternion and angular velocity, relative to the stars.
+data State { parts: [F64; 4], spin: Vector }
+
+State is vector
+
+fn State.attitude(self, time: F64) -> Attitude {
+  rotation = Quat.from_rotation_vector(y_axis * time).times(Quat { parts: @parts })
+  Attitude { rotation: rotation.normalize() else panic("the flight is finite") }
+}
+
+fn State.change(self, model: Model, time: F64) -> State {
+  attitude = @attitude(time)
+  right = attitude.right()
+
+  // The net twist allows for turning once an orbit, and here the real spin takes its place.
+  outside = model.net_twist(attitude) + right.cross(model.inertia.apply(right))
+  twist = outside - @spin.cross(model.inertia.apply(@spin)) - (@spin + right) * model.damping
+  inverse = model.inertia.inverse() else panic("the inertia has an inverse")
+  half = Quat { parts: [@spin.x / 2, @spin.y / 2, @spin.z / 2, 0] }
+  State { parts: Quat { parts: @parts }.times(half).parts, spin: inverse.apply(twist) }
+}
+
+const nudge = 1e-8
+
+// Returns the furthest that the satellite strays after a nudge, as a multiple of the nudge. It
+// tries each axis, since any one nudge may happen to miss the motion that grows.
+fn stray(model: Model, balance: Attitude, orbits: F64) -> F64 {
+  var furthest = 0.0
+  for axis in [x_axis, y_axis, z_axis] {
+    furthest = max(furthest, fly(model, balance, axis, orbits))
+  }
+
+  furthest
+}
+
+fn fly(model: Model, balance: Attitude, axis: Vector, orbits: F64) -> F64 {
+  start = balance.turned(axis * nudge)
+  var state = State { parts: start.rotation.parts, spin: -start.right() }
+  var time = 0.0, furthest = 0.0
+  step = 0.02
+  while time < orbits * tau {
+    a = state.change(model, time)
+    b = (state + a * (step / 2)).change(model, time + step / 2)
+    c = (state + b * (step / 2)).change(model, time + step / 2)
+    d = (state + c * step).change(model, time + step)
+    state += (a + b * 2 + c * 2 + d) * (step / 6)
+    time += step
+    furthest = max(furthest, balance.turn_to(state.attitude(time)).length())
+  }
+
+  furthest / nudge
+}
+
+test "a lopsided satellite strays from each balance as fast as the verdict says, or not at all" {
+  set_time_limit(120s)
+  var rng = random.new(each(0..4))
+  model = Model(Body(random_blocks(edit rng, 2)), air(each(1e-13, 1e-12), each(0.0, 5e-6)))
+  for rest in find_rests(model, z_axis, starting_attitudes(50)) {
+    match assess(model, rest) {
+      :grows(doubling) if doubling < 2 => {
+        expect stray(model, rest.attitude, doubling * 16).log2().is_near(16, 3)
+      }
+      :grows(_) | :stable | :fragile => expect stray(model, rest.attitude, 4) < 30
+      :drifts => panic("a lopsided satellite is held about every axis")
+    }
+  }
+}
+
+test "drag slowly pumps a lopsided satellite's wobble, and a little damping stops it" {
+  set_time_limit(120s)
+  satellite = Body([block([0.2, 0.1, 0.3], [0, 0, 0], 4), block([0, 0, 0], [0.05, 0.04, 0.1], 0.5)])
+
+  undamped = Model(satellite, air(3e-13))
+  rest = settle(undamped, facing(0, 0, 0)) else panic("it settles")
+  :grows(doubling) = assess(undamped, rest) else panic("it grows")
+  expect doubling > 2
+  expect stray(undamped, rest.attitude, doubling * 10).log2().is_near(10, 2)
+
+  damped = Model(satellite, air(3e-13, 1e-5))
+  expect assess(damped, rest) == :stable
+  expect stray(damped, rest.attitude, doubling * 10) < 3
+}
+
+test "a satellite that's called stable on a crease stays put for a hundred orbits" {
+  set_time_limit(120s)
+  parts = [block([0.2, 0.1, 0.3], [0, 0, 0], 4), block([0.01, 0.01, 1], [0, 0, -0.65], 0.1)]
+  model = Model(Body(parts), air(1e-13))
+  rest = settle(model, facing(0, 0, 0)) else panic("it settles")
+  expect assess(model, rest) == :stable
+  expect stray(model, rest.attitude, 100) < 10
+}
