@@ -1,0 +1,138 @@
+// The team's description of its satellite, as it's written in JSON, and the designs that it allows.
+import json { Json }
+import vectors { vec3 }
+import extra/space { Quat }
+import ./body { Block, Body }
+import ./geometry { Vector, origin, yaw_pitch_roll, z_axis }
+import ./twist { Conditions, Orbit }
+
+type Positive = F64 where it > 0, "must be more than 0"
+type Amount = F64 where it >= 0, "can't be negative"
+type Count = Int where it >= 1, "must be at least 1"
+type ErrorLimit = F64 where 0 < it < 90, "must be more than 0 and less than 90"
+type Densities = List<Amount> where it.size > 0, "needs at least one density"
+
+type Triple = [F64; 3]
+type Direction = Triple where vector(it).normalize() is not none, "needs to point somewhere"
+type BoxSize = Triple where it.all(side => side > 0), "needs three sides of more than 0"
+
+type PanelSize = Triple
+  where it.count(side => side > 0) == 2 and it.any(side => side == 0),
+    "needs one side of 0, and two of more than 0"
+
+fn vector(triple: Triple) -> Vector { vec3(triple[0], triple[1], triple[2]) }
+
+fn unit_vector(direction: Direction) -> Vector {
+  vector(direction).normalize() else panic("a Direction can be normalized")
+}
+
+pub data Description {
+  altitude_km: Positive,
+  densities_kg_m3: Densities,
+  drag_coefficient: Positive = 2.2,
+  damping_n_m_s: Amount = 0,
+  camera: Camera,
+  boxes: List<Part<BoxSize>> = [],
+  panels: List<Part<PanelSize>> = [],
+  boom: Boom?,
+  trim: Trim?,
+} where boxes.size > 0 or panels.size > 0, "needs at least one box or panel"
+
+Description is Json
+
+pub data Camera { direction: Direction, max_error_deg: ErrorLimit }
+
+pub fn Camera.axis(self) -> Vector { unit_vector(@direction) }
+
+pub data Part<Sides> {
+  name: Text = "",  // only for the reader of the file
+  size_m: Sides,
+  center_m: Triple = [0, 0, 0],
+  yaw_pitch_roll_deg: Triple = [0, 0, 0],
+  mass_kg: Positive,
+}
+
+// A square rod, with a point mass at its tip.
+pub data Boom {
+  root_m: Triple,
+  direction: Direction,
+  width_m: Amount,
+  kg_per_m: Amount,
+  tip_mass_kg: Amount,
+  length_m: Sweep,
+}
+
+// A point mass, which catches no air.
+pub data Trim { position_m: Triple, mass_kg: Sweep }
+
+pub data Sweep { from: Amount, to: Amount, count: Count }
+  where from <= to and (count == 1) == (from == to),
+    "needs from below to and a count of 2 or more, or from equal to to and a count of 1"
+
+fn Sweep.values(self) -> List<F64> {
+  List.filled_by(@count, index => {
+    if index == @count - 1 { @to } else { @from + (@to - @from) * (F64(index) / F64(@count - 1)) }
+  })
+}
+
+pub fn parse(source: [u8]) -> Description {
+  json.decode_strict<Description>(source, accepts_non_finite: false)
+}
+
+// One choice of what the team left open. Each is none if the satellite has no such part.
+pub data Design { boom_length: F64?, trim_mass: F64? }
+
+// Returns every pairing, from the shortest boom to the longest, and for each, the lightest trim
+// first.
+pub fn Description.designs(self) -> List<Design> {
+  lengths = choices(@boom?.length_m)
+  masses = choices(@trim?.mass_kg)
+  lengths.flat_map(boom_length => masses.map(trim_mass => Design { boom_length, trim_mass }))
+}
+
+fn choices(sweep: Sweep?) -> List<F64?> {
+  if sweep is some(given) { given.values().map(value => some(value)) } else { [none] }
+}
+
+fn block_of(size: Triple, center: Triple, angles: Triple, mass: F64) -> Block {
+  Block(vector(size), vector(center), yaw_pitch_roll(angles[0], angles[1], angles[2]), mass)
+}
+
+fn point_mass(position: Vector, mass: F64) -> Block {
+  Block { center: position, half_edges: [origin; 3], mass }
+}
+
+fn Boom.blocks(self, length: F64) -> List<Block> {
+  (root, axis) = (vector(@root_m), unit_vector(@direction))
+  turn = Quat.rotation_between(z_axis, axis) else panic("both are unit vectors")
+  rod = Block(
+    vec3(@width_m, @width_m, length),
+    root + axis * (length / 2),
+    turn,
+    @kg_per_m * length,
+  )
+  tip = point_mass(root + axis * length, @tip_mass_kg)
+  if length > 0 { [rod, tip] } else { [tip] }
+}
+
+pub fn Description.body(self, design: Design) -> Body {
+  var blocks = @boxes.map(p => block_of(p.size_m, p.center_m, p.yaw_pitch_roll_deg, p.mass_kg))
+  blocks += @panels.map(p => block_of(p.size_m, p.center_m, p.yaw_pitch_roll_deg, p.mass_kg))
+  if @boom is some(boom) and design.boom_length is some(length) { blocks += boom.blocks(length) }
+  if @trim is some(trim) and design.trim_mass is some(mass) {
+    blocks.push(point_mass(vector(trim.position_m), mass))
+  }
+
+  Body(blocks)
+}
+
+pub fn Description.orbit(self) -> Orbit { Orbit.at_altitude(@altitude_km) }
+
+pub fn Description.conditions(self, density: F64) -> Conditions {
+  Conditions {
+    orbit: @orbit(),
+    density,
+    drag_coefficient: @drag_coefficient,
+    damping: @damping_n_m_s,
+  }
+}

@@ -1,0 +1,66 @@
+import ./samples { block, is_near, is_near_matrix }
+
+const full = """
+  \{
+    "altitude_km": 400, "densities_kg_m3": [0, 1e-12],
+    "camera": \{"direction": [0, 0, 2], "max_error_deg": 10},
+    "boxes": [\{"name": "bus", "size_m": [0.2, 0.1, 0.3], "mass_kg": 4}],
+    "panels": [\{
+      "size_m": [0.3, 0, 0.2], "center_m": [0, 0.2, 0], "yaw_pitch_roll_deg": [90, 0, 0],
+      "mass_kg": 0.25
+    }],
+    "boom": \{
+      "root_m": [0, 0, -0.15], "direction": [0, 0, -3], "width_m": 0.02, "kg_per_m": 0.05,
+      "tip_mass_kg": 0.1, "length_m": \{"from": 0, "to": 2, "count": 3}
+    },
+    "trim": \{"position_m": [0.1, 0, 0], "mass_kg": \{"from": 0.25, "to": 0.5, "count": 2}}
+  }
+  """
+
+test "the designs pair every boom length with every trim mass" {
+  pairs = parse(full).designs().map(design => (design.boom_length, design.trim_mass))
+  expect pairs == [(0.0, 0.25), (0.0, 0.5), (1.0, 0.25), (1.0, 0.5), (2.0, 0.25), (2.0, 0.5)]
+}
+
+test "with no boom and no trim there's one design" {
+  plain = Description { ..parse(full), boom: none, trim: none }
+  expect plain.designs() == [Design { boom_length: none, trim_mass: none }]
+}
+
+test "a design's body has every part in its place" {
+  found = parse(full).body(Design { boom_length: 2, trim_mass: 0.5 })
+  expected = Body([
+    block([0.2, 0.1, 0.3], [0, 0, 0], 4),
+    block([0, 0.3, 0.2], [0, 0.2, 0], 0.25),
+    block([0.02, 0.02, 2], [0, 0, -1.15], 0.1),
+    block([0, 0, 0], [0, 0, -2.15], 0.1),
+    block([0, 0, 0], [0.1, 0, 0], 0.5),
+  ])
+
+  expect found.mass.is_near(4.95, 1e-12) and found.surfaces.size == 3
+  expect is_near(found.center_of_mass, expected.center_of_mass, 1e-12)
+  expect is_near_matrix(found.inertia, expected.inertia, 1e-12)
+  expect parse(full).camera.axis() == z_axis
+}
+
+fn complaint(good: Str, bad: Str) -> Text {
+  _ = parse(full.replace(good, bad)) catch e { return "{e}" }
+  "accepted"
+}
+
+test "a mistake is refused, with its place" {
+  expect complaint("400", "0") == `"altitude_km": must be more than 0`
+  expect complaint("400", "1e999") == `"altitude_km": is out of range`
+  expect complaint("400", `"NaN"`).starts_with(`"altitude_km"`)
+  expect complaint("[0, 1e-12]", "[]") == `"densities_kg_m3": needs at least one density`
+  expect complaint("1e-12", "-1e-12") == `"densities_kg_m3[1]": can't be negative`
+  expect complaint("[0, 0, 2]", "[0, 0, 0]") == `"camera.direction": needs to point somewhere`
+  expect complaint(": 10}", ": 90}").contains("less than 90")
+  expect complaint("[0.2, 0.1, 0.3]", "[0.2, 0, 0.3]").contains("needs three sides")
+  expect complaint("[0.3, 0, 0.2]", each("[0.3, 1, 0.2]", "[0.3, -1, 0.2]", "[0.3, 0, 0]"))
+    .contains("needs one side of 0")
+  expect complaint(`"mass_kg": 4`, `"mass_kg": 0`) == `"boxes[0].mass_kg": must be more than 0`
+  expect complaint(`"count": 3`, each(`"count": 1`, `"count": 0`)).contains("boom.length_m")
+  expect complaint(`"to": 0.5`, `"to": 0.1`).contains("trim.mass_kg")
+  expect complaint("center_m", "centre_m").contains("centre_m")
+}
