@@ -14,6 +14,8 @@ pub data Balance {
   is_family: Bool,  // It stands for a continuous family of balances.
 }
 
+pub fn Balance.is_upside_down(self) -> Bool { @aim_error > 90 }
+
 // What was found at one density, from the best aim to the worst.
 pub data Survey { density: F64, balances: List<Balance> }
 

@@ -1,0 +1,142 @@
+// Chooses the design to recommend.
+import ./description { Camera }
+import ./study { Balance, Study, Survey }
+
+pub data Recommendation {
+  choice: Size,         // its position among the studies
+  worst_error: F64,     // the camera's error at the density where it's largest, in degrees
+  traps: List<Survey>,  // for each density, the stable balances that miss the target
+}
+
+spec fn holds_still(balance: Balance) -> Bool { balance.stability is :stable | :fragile }
+
+spec fn can_aim_within(survey: Survey, degrees: F64) -> Bool {
+  any balance in survey.balances { holds_still(balance) and balance.aim_error <= degrees }
+}
+
+spec fn always_aims_within(study: Study, degrees: F64) -> Bool {
+  study.surveys.size > 0 and (every survey in study.surveys { can_aim_within(survey, degrees) })
+}
+
+// At some density, no stable balance has an error of less than `degrees`.
+spec fn is_held_back_to(study: Study, degrees: F64) -> Bool {
+  any survey in study.surveys {
+    every balance in survey.balances { not (holds_still(balance) and balance.aim_error < degrees) }
+  }
+}
+
+spec fn shows_every_upside_down(shown: [Survey], study: Study) -> Bool {
+  shown.size == study.surveys.size
+    and (every i, survey in study.surveys {
+      identical(shown[i].density, survey.density)
+        and (every balance in survey.balances {
+          if holds_still(balance) and balance.aim_error > 90 {
+            any trap in shown[i].balances { identical(trap, balance) }
+          }
+        })
+    })
+}
+
+// Returns the stable balance that aims the camera best, if its error is at most `limit`.
+pub fn best_aim(survey: Survey, limit: F64) -> Balance? {
+  claim (result is not none) == can_aim_within(survey, limit)
+  claim if result is some(best) {
+    best.aim_error <= limit
+      and can_aim_within(survey, best.aim_error)
+      and (every other in survey.balances {
+        not (holds_still(other) and other.aim_error < best.aim_error)
+      })
+  }
+
+  survey.balances
+    .filter(balance => balance.stability.is_stable() and balance.aim_error <= limit)
+    .min_by(balance => balance.aim_error)
+}
+
+// Returns the largest of the densities' best errors, or none if any of them is over the limit.
+pub fn worst_error(study: Study, limit: F64) -> F64? {
+  claim (result is not none) == always_aims_within(study, limit)
+  claim if result is some(worst) {
+    worst <= limit and always_aims_within(study, worst) and is_held_back_to(study, worst)
+  }
+
+  var worst: F64? = none
+  for index, survey in study.surveys {
+    invariant (worst is none) == (index == 0)
+    invariant if worst is some(so_far) {
+      so_far <= limit
+        and is_held_back_to(study, so_far)
+        and (every done in study.surveys[..index] { can_aim_within(done, so_far) })
+    }
+
+    best = try best_aim(survey, limit)
+    if worst is not some(so_far) or best.aim_error > so_far { worst = best.aim_error }
+  }
+
+  worst
+}
+
+// Returns the stable balances in which the satellite could be stuck with its camera off target.
+pub fn traps(study: Study, camera: Camera) -> List<Survey> {
+  claim shows_every_upside_down(result, study)
+
+  study.surveys.map(survey => Survey {
+    density: survey.density,
+    balances: survey.balances.filter(balance => {
+      balance.stability.is_stable() and balance.aim_error > camera.max_error_deg
+    }),
+  })
+}
+
+// Of the designs that are equally good, the first wins.
+pub fn recommend(studies: [Study], camera: Camera) -> Recommendation? {
+  claim (result is none)
+    == (every study in studies { not always_aims_within(study, camera.max_error_deg) })
+  claim if result is some(advice) {
+    advice.choice < studies.size
+      and always_aims_within(studies[advice.choice], camera.max_error_deg)
+      and always_aims_within(studies[advice.choice], advice.worst_error)
+      and shows_every_upside_down(advice.traps, studies[advice.choice])
+  }
+
+  // No other design does better at its own worst density.
+  claim if result is some(advice) {
+    every study in studies {
+      study.surveys.size == 0 or is_held_back_to(study, advice.worst_error)
+    }
+  }
+
+  // The harm: the team flies it, and at some density it can only tumble or look away from Earth.
+  claim if result is some(advice) {
+    every survey in studies[advice.choice].surveys {
+      any balance in survey.balances {
+        balance.stability is not :grows(_) | :drifts and balance.aim_error < 90
+      }
+    }
+  }
+
+  var best: (Size, F64)? = none
+  for index, study in studies {
+    invariant every done in studies[..index] {
+      not always_aims_within(done, camera.max_error_deg)
+        or (best is some((_, least)) and is_held_back_to(done, least))
+    }
+
+    error = worst_error(study, camera.max_error_deg) else continue
+    if best is not some((_, least)) or error < least { best = (index, error) }
+  }
+
+  (choice, least) = try best
+  Recommendation { choice, worst_error: least, traps: traps(studies[choice], camera) }
+}
+
+// When no design passes, returns the one that passes at the most densities, and of those, the one
+// whose stable balances aim best.
+pub fn closest(studies: [Study], camera: Camera) -> Size? {
+  studies.find_min_by(
+    study => (
+      study.surveys.count(survey => best_aim(survey, camera.max_error_deg) is none),
+      worst_error(study, 180) else F64.infinity(),
+    )
+  )
+}

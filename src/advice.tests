@@ -1,0 +1,67 @@
+import ./description { Design }
+import ./samples { facing }
+import ./stability { Stability }
+
+const camera = Camera { direction: [0, 0, 1], max_error_deg: 10 }
+
+fn found(aim_error: F64, stability: Stability = :stable) -> Balance {
+  Balance { attitude: facing(0, aim_error, 0), aim_error, stability, is_family: false }
+}
+
+fn study_of(by_density: [List<Balance>]) -> Study {
+  var surveys = List<Survey>()
+  for index, balances in by_density { surveys.push(Survey { density: F64(index), balances }) }
+  Study { design: Design { boom_length: none, trim_mass: none }, surveys }
+}
+
+test "one bad density rules a design out" {
+  bad: List<Balance> = each(
+    List<Balance>(),
+    [found(10.000001)],
+    [found(0, :drifts)],
+    [found(0, :grows(50_000)), found(180)],
+    [found(F64.nan())],
+  )
+
+  expect recommend([study_of([[found(0)], bad, [found(0)]])], camera) is none
+}
+
+test "the design with the least error at its worst density wins, and the first wins a tie" {
+  studies = [
+    study_of([[found(0)], [found(10)]]),
+    study_of([[found(9), found(0, :drifts), found(6)], [found(5, :fragile)]]),
+    study_of([[found(6)], [found(6)]]),
+  ]
+
+  advice = recommend(studies, camera) else panic("they all pass")
+  expect advice.choice == 1 and advice.worst_error == 6
+  expect recommend(studies[..1], camera)?.worst_error == 10.0
+}
+
+test "nothing is recommended on no evidence" {
+  expect recommend([], camera) is none and recommend([study_of([])], camera) is none
+}
+
+test "every stable balance that misses the target comes with the recommendation" {
+  thin: List<Balance> = [
+    found(1),
+    found(90),
+    found(170, :fragile),
+    found(179, :grows(1)),
+    found(180),
+  ]
+  advice = recommend([study_of([thin, [found(2)]])], camera) else panic("it passes")
+  expect advice.traps.map(survey => survey.balances.size) == [3, 0]
+  expect advice.traps[0].balances.map(trap => trap.is_upside_down()) == [false, true, true]
+}
+
+test "the closest design passes at the most densities, and then aims best" {
+  studies = [
+    study_of([[found(11)], [found(11)]]),
+    study_of([[found(1)], []]),
+    study_of([[found(9)], [found(30)]]),
+    study_of([[found(1)], [found(40)]]),
+  ]
+
+  expect closest(studies, camera) == 2
+}
