@@ -1,0 +1,110 @@
+// These tests run the real main on a simulated machine.
+import server/scenarios { CommandResult, run_command }
+
+const trim_example: [u8] = embed "../examples/trim.json"
+const boom_example: [u8] = embed "../examples/boom.json"
+
+fn with_tool(scene: fn()) { scenarios.run(main, autostart: false, scene) }
+
+fn one_box(size: Str, camera: Str, extra: Str = "") -> Text {
+  """
+    \{
+      "altitude_km": 400, "densities_kg_m3": [0, 1e-12], {extra}
+      "camera": \{"direction": {camera}, "max_error_deg": 10},
+      "boxes": [\{"size_m": {size}, "mass_kg": 4}]
+    }
+    """
+}
+
+fn run(input: [u8]) -> CommandResult { run_command("- --starts 50", input: input) }
+
+// The trim of 0.3 kg at -0.15 m cancels the telescope's 0.9 kg at 0.05 m.
+test "the best trim puts the center of mass in the middle, and comes with its warning"
+    with scenarios {
+  with_tool(() => {
+    result = run(trim_example)
+    expect result.exit_code == 0 and result.stderr == ""
+    expect result.stdout.starts_with("Balances of a trim of 0.3 kg\n")
+    expect result.stdout.contains("  center of mass         0, 0, 0 m\n")
+    expect result.stdout.contains("At 4e-12 kg/m³: 24 balances, 4 stable\n")
+    expect result.stdout.contains("     0.25  0.58°   2.37°   6.12°  fails        yes\n")
+    expect result.stdout.ends_with("""
+            0.5  2.07°   8.78°  24.10°  fails        yes
+
+      Recommended: a trim of 0.3 kg
+      At every listed density, it has a stable balance with the camera within 0.00° of straight down.
+        density  camera error    yaw  pitch   roll  down  ahead  disturbance
+          1e-12         0.00°  0.00°  0.00°  0.00°    +z     +x  stable
+          4e-12         0.00°  0.00°  0.00°  0.00°    +z     +x  stable
+          1e-11         0.00°  0.00°  0.00°  0.00°    +z     +x  stable
+
+      Warning: it could also settle upside down. These balances are stable too.
+        density  camera error      yaw  pitch     roll  down  ahead  disturbance
+          1e-12       180.00°    0.00°  0.00°  180.00°    -z     +x  stable, UPSIDE DOWN
+          1e-12       180.00°  180.00°  0.00°  180.00°    -z     -x  stable, UPSIDE DOWN
+          4e-12       180.00°    0.00°  0.00°  180.00°    -z     +x  stable, UPSIDE DOWN
+          4e-12       180.00°  180.00°  0.00°  180.00°    -z     -x  stable, UPSIDE DOWN
+          1e-11       180.00°    0.00°  0.00°  180.00°    -z     +x  stable, UPSIDE DOWN
+          1e-11       180.00°  180.00°  0.00°  180.00°    -z     -x  stable, UPSIDE DOWN
+
+      """)
+  })
+}
+
+test "the warning repeats every stable upside-down balance in the lists" with scenarios {
+  with_tool(() => {
+    (lists, some(warning)) = run(boom_example).stdout.cut_text("Warning:") else panic("it warns")
+    flipped = [lists, warning].map(part => {
+      part.lines().filter(line => line.contains("UPSIDE DOWN")).map(line => line.words().list())
+    })
+
+    expect flipped[0].size == 6 and flipped[0] == flipped[1]
+  })
+}
+
+test "a refusal says what went wrong at each density" with scenarios {
+  with_tool(() => {
+    (size, camera, reason) = each(
+      (
+        "[0.1, 0.1, 0.3]",
+        "[0, 0, 1]",
+        "a balance is on target, but nothing holds it about one axis",
+      ),
+      ("[0.2, 0.1, 0.3]", "[1, 0, 0]", "disturbances grow in every balance that's on target"),
+      ("[0.2, 0.1, 0.3]", "[1, 0, 1]", "the best stable balance is 45.00° off"),
+      ("[0.1, 0.1, 0.3]", "[1, 0, 1]", "no balance that was found is on target, or stable"),
+    )
+
+    result = run(one_box(size, camera, `"damping_n_m_s": 1e-6,`))
+    expect result.exit_code == 1 and not result.stdout.contains("Recommended")
+    expect result.stdout.contains("  At 0 kg/m³, {reason}")
+    expect result.stdout.contains("  At 1e-12 kg/m³, {reason}")
+  })
+}
+
+test "one density too many loses the recommendation, but not the warning" with scenarios {
+  with_tool(() => {
+    result = run(boom_example.replace("5e-13]", "5e-13, 5e-12]"))
+    expect result.exit_code == 1 and result.stdout.contains("\nThe closest is a boom of ")
+    expect result.stdout.contains("  At 5e-12 kg/m³, ") and not result.stdout.contains("  At 5e-13")
+    expect result.stdout.contains("Warning: it could also settle upside down")
+  })
+}
+
+test "a mistake gets one line and exit code 2" with scenarios {
+  with_tool(() => {
+    expect run_command("x")
+      == CommandResult { exit_code: 2, stderr: "satpoint: \"x\": no such file or folder\n" }
+    expect run(one_box("[1, 0, 1]", "[0, 0, 1]")) == CommandResult {
+      exit_code: 2,
+      stderr: "satpoint: -: \"boxes[0].size_m\": needs three sides of more than 0\n",
+    }
+
+    expect run(trim_example.replace("1e-11", "1e11")) == CommandResult {
+      exit_code: 2,
+      stderr: "satpoint: the drag is too strong to calculate with. Check the units.\n",
+    }
+
+    expect run_command(each("", "- --starts -1")).exit_code == 2
+  })
+}
