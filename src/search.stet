@@ -68,7 +68,9 @@ pub fn find_rests(model: Model, camera: Vector, starts: [Attitude]) -> List<Rest
   var found = merge(settle_all(model, starts))
 
   // Every balance has a twin that's rolled over, so an upside-down one is never left to luck.
-  found += settle_all(model, found.map(rest => rest.attitude.rolled_over()))
+  twins = found.map(rest => Rest { ..rest, attitude: rest.attitude.rolled_over() })
+  found += twins.filter(twin => is_balanced(model, twin.attitude))
+  prove every rest in found { is_balanced(model, rest.attitude) }
   found.sort_by(rest => rest.attitude.aim_error(camera))
   merge(thin_out(model, found))
 }

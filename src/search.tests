@@ -50,3 +50,15 @@ test "a single start finds a balance and its twin" {
   rests = find_rests(model, z_axis, [facing(5, 5, 5)])
   expect rests.map(rest => rest.attitude.aim_error(z_axis)) == [0.0, 180.0]
 }
+
+// With the panel edge on there's no drag, so gravity's eight balances that have x ahead or behind
+// remain. Drag twists the same way on both sides of them, which Newton's method bounces off.
+test "balances on a sharp crease are found, each with its twin" {
+  parts = [block([0.2, 0, 0.2], [0, 0.1, 0.15], 0.05), block([0, 0, 0], [0, 0, -0.6], 0.3)]
+  model = Model(Body(parts), air(each(1e-12, 1e-11, 1e-10)))
+  rests = find_rests(model, z_axis, starting_attitudes(300))
+  expect rests.count(rest => rest.attitude.ahead().x.abs() > 1 - 1e-12) == 8
+  for rest in rests {
+    expect rests.any(other => other.attitude.is_same(rest.attitude.rolled_over()))
+  }
+}

@@ -1,4 +1,5 @@
 // Newton's method, from one starting attitude to a balance.
+import vectors { vec3 }
 import ./attitude { Attitude }
 import ./geometry { Matrix, origin }
 import ./singular { Decomposition }
@@ -9,7 +10,9 @@ const negligible = 1e-8
 const rounding = 1e-13
 
 const longest_turn = 0.5  // radians
+const shortest_turn = 1e-10
 const most_steps = 40
+const sidestep = vec3(2e-6, 3e-6, 7e-6)
 
 // An attitude with no net twist.
 pub data Rest {
@@ -31,8 +34,10 @@ pub fn settle(model: Model, start: Attitude) -> Rest? {
   claim if result is some(rest) { is_balanced(model, rest.attitude) }
 
   var attitude = start
-  for _ in 0..most_steps {
-    slope = model.slope(attitude)
+  for step in 0..most_steps {
+    // Right on a crease, the slope is a blend of both sides' that can lead away again. So if it's
+    // slow to arrive, the slope is measured just to one side.
+    slope = model.slope(attitude, if step < most_steps / 2 { origin } else { sidestep })
     parts = Decomposition(slope).solve(-model.net_twist(attitude), negligible * model.scale)
 
     // Each part is shortened by itself. In thick air the roll is held far more weakly than the
@@ -43,7 +48,8 @@ pub fn settle(model: Model, start: Attitude) -> Rest? {
     }
 
     attitude = attitude.turned(turn)
-    if slope.apply(turn).length() <= rounding * model.scale {
+
+    if turn.length() <= shortest_turn or slope.apply(turn).length() <= rounding * model.scale {
       if not is_balanced(model, attitude) { return none }
       return Rest { attitude, is_loose: is_loose(model, slope) }
     }
