@@ -1,0 +1,53 @@
+#!/bin/sh
+# Runs the built program, $PROGRAM, on files and at full size. It starts in an empty folder.
+set -e
+
+expect_exit() {
+  expected=$1
+  shift
+  code=0
+  "$PROGRAM" "$@" > out 2> err || code=$?
+  [ "$code" = "$expected" ] || { echo "$*: exit code $code, not $expected: $(cat err)"; exit 1; }
+}
+
+expect_text() {
+  grep -qF -- "$2" "$1" || { echo "expected '$2' in $1, but got: $(tail -30 "$1")"; exit 1; }
+}
+
+# A bus with twelve boards inside and two wings, in 6 designs at 3 densities. The boards' 0.6 kg sit
+# 0.05 m below the middle, so a trim of 0.2 kg at 0.15 m above it cancels them.
+describe() {
+  echo '{"altitude_km": 400, "densities_kg_m3": [1e-13, 1e-12, 1e-11],'
+  echo '"camera": {"direction": [0, 0, 1], "max_error_deg": 5},'
+  echo '"boxes": [{"size_m": [0.2, 0.1, 0.34], "mass_kg": 6}], "panels": ['
+  for z in 0.01 0.02 0.03 0.04 0.045 0.05 0.05 0.055 0.06 0.07 0.08 0.09; do
+    echo '{"size_m": [0.09, 0.09, 0], "center_m": [0, 0, '"$z"'], "mass_kg": 0.05},'
+  done
+  echo '{"size_m": [0.1, 0, 0.34], "center_m": [0.15, 0, 0], "mass_kg": 0.1},'
+  echo '{"size_m": [0.1, 0, 0.34], "center_m": [-0.15, 0, 0], "mass_kg": 0.1}],'
+  echo '"trim": {"position_m": [0, 0, -0.15], "mass_kg": {"from": '"$1"', "to": 0.5, "count": '"$2"'}}}'
+}
+
+describe 0 6 > full.json
+expect_exit 0 full.json
+expect_text out 'Recommended: a trim of 0.2 kg'
+expect_text out 'stable, UPSIDE DOWN'
+
+# The work is spread over the cores, and the answer mustn't depend on how.
+mv out first
+expect_exit 0 - < full.json
+cmp first out
+
+describe 0.5 1 > heavy.json
+expect_exit 1 heavy.json
+expect_text out 'Nothing is recommended'
+
+expect_exit 2 missing.json
+expect_text err 'no such file or folder'
+
+head -c 100 full.json > cut.json
+expect_exit 2 cut.json
+expect_text err 'cut.json'
+
+expect_exit 0 --help
+expect_text out usage
