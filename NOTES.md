@@ -17,3 +17,23 @@
    listed density.
 5. If any design that was tried passes, one is recommended, and none that passes aims better.
 6. Every stable upside-down balance that was found for the recommended design is shown beside it.
+
+## Other rules
+- Orientations within 0.01° of each other are the same rotation. Families that come within 2° of
+  each other are one family.
+- A balance is upside down if the camera is more than 90° from straight down.
+- Where two stable balances are on target at one density, the design is scored by the better one.
+- Camera errors are compared to a millionth of a degree. In a tie, the shorter boom wins, and then
+  the lighter trim.
+- A wobble that takes over 110,000 orbits to double can't be told from rounding, and doesn't count
+  as growing. A steady fall counts however slow it is.
+- Where a face is edge on to the air, drag differs on either side. The balance is tested on eight
+  sides, and is stable only if it's stable on all of them.
+- A balance drifts if its weakest restoring twist is under 10⁻⁸ of the largest possible twist.
+- Damping is the same about every axis, and acts on turning relative to the orbit, so it moves no
+  balance.
+- If nothing is recommended, the report shows the design that passes at the most densities, and of
+  those, the one whose stable balances aim best. Its upside-down balances are still reported.
+- A boom of length 0 leaves its tip mass at its root.
+- An unknown field in the file is an error. So is a design that's too extreme to calculate with,
+  such as one whose drag is 10¹² times gravity's twist, and then no design is reported.

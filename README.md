@@ -1,4 +1,78 @@
 # satpoint
 
-Finds the orientations in which gravity and thin air put no net twist on a small satellite, and
-tells which ones are stable.
+Will a small satellite point its camera at Earth without motors? Describe it as boxes and flat
+panels, and `satpoint` finds the orientations in which gravity, drag and the orbit's turning put no
+net twist on it. It tests each against small disturbances, and picks the boom length or trim mass
+that aims the camera best.
+
+    stet build
+    tmp/main examples/boom.json
+    tmp/main examples/trim.json --starts 5000
+
+The report lists the chosen design's balances at each density, compares all the designs, and ends
+with the verdict and any stable balances that are upside down or off target. The exit code is 0 if a
+design is recommended, 1 if none is, and 2 for an error. A file name of `-` reads standard input.
+
+## Describing a satellite
+
+The file is JSON, and [examples/](examples) has two to start from. Positions and directions are
+`[x, y, z]`, in any right-handed axes that are fixed in the satellite.
+
+| Field | Meaning |
+|-|-|
+| `altitude_km` | The height of the circular orbit |
+| `densities_kg_m3` | The densities of air that the design has to work in |
+| `camera` | Its `direction`, and `max_error_deg`, the most that it may be from straight down |
+| `boxes` | Each has a `size_m` and a `mass_kg`, and may have a `center_m`, a `yaw_pitch_roll_deg` and a `name`. Parts may overlap or be inside others |
+| `panels` | The same, with one side of 0, as in `[0.3, 0, 0.2]` |
+| `boom` (optional) | A square rod with a point mass at its tip: `root_m`, `direction`, `width_m`, `kg_per_m`, `tip_mass_kg`, and the `length_m` to try |
+| `trim` (optional) | A point mass: its `position_m`, and the `mass_kg` to try |
+| `drag_coefficient` | 2.2 if it's left out |
+| `damping_n_m_s` | The twist that resists turning, for each radian a second. 0 if it's left out |
+
+The values to try are evenly spaced, as in `{"from": 0, "to": 4, "count": 9}`. Every boom length is
+tried with every trim mass. Of the designs that pass, the one with the least camera error at its
+worst density wins.
+
+## Reading a balance
+
+    density  camera error    yaw  pitch   roll  down  ahead  disturbance
+      1e-12         0.00°  0.00°  0.00°  0.00°    +z     +x  stable
+
+With yaw, pitch and roll all 0, the satellite's x is ahead, y is to the right and z is straight
+down. It yaws about z, then pitches about its new y, and then rolls about its new x. `down` and
+`ahead` name the satellite's axes that are nearest to those directions.
+
+- **stable:** no small disturbance grows.
+- **stable until it loses energy:** none grows, but only the orbit's spin holds it, and any friction
+  would topple it. This still passes, so give your `damping_n_m_s` to rule it out.
+- **doubles in N orbits:** a disturbance grows. With no damping, drag slowly pumps up the wobble of
+  most lopsided satellites.
+- **drifts:** nothing holds it about some axis, as when a satellite is perfectly square.
+- **one of a family:** its neighbors balance too, and only the one that aims best is listed.
+
+The search starts from 1,024 orientations. It can miss a balance that few of them lead to, mostly in
+thick air, so confirm a final design with a larger `--starts`. The examples take under a second on
+four cores, and one design of 100 parts at three densities takes about 45 seconds.
+
+The satellite is rigid, and Earth is a sphere with still air. Air pushes straight back on the first
+surface that it meets, so parts shade each other, and there's no lift. Sunlight and magnetism are
+left out.
+
+## What's proved, and what's tested
+
+**Proved,** of the balances that were found and their stability verdicts:
+- A design is recommended only if it has a stable balance within the camera's limit at every
+  density, and no listed density is skipped.
+- If any design passes, one is recommended, and no other aims better at its own worst density.
+- The recommendation carries every stable upside-down balance of that design.
+- The search returns no two balances that its comparison calls the same rotation, and merging drops
+  only repeats. Reducing a family to one member drops no balance that stands alone.
+
+**Checked on every run:** the net twist of each listed balance is under 10⁻⁸ of the largest that the
+satellite could meet.
+
+**Only tested:** everything else. That includes the twists (against Newton's law and a grid of
+rays), the stability verdicts (against the textbook chart and simulated flights), the comparison of
+rotations, the camera's angle, that the search finds every balance, reading the file, and the
+printed report.
