@@ -11,7 +11,8 @@
 
 ## Rules that must always hold
 1. In every listed balance, gravity, drag and the orbit's turning really leave no net twist.
-2. No rotation is listed twice, and merging loses none that was found.
+2. No rotation is listed twice, and none that was found is left out, except that one balance stands
+   for a whole continuous family.
 3. A balance isn't called stable if a small disturbance of it grows.
 4. A design is recommended only if it has a stable balance that aims the camera well enough at every
    listed density.

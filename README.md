@@ -49,7 +49,7 @@ down. It yaws about z, then pitches about its new y, and then rolls about its ne
 - **doubles in N orbits:** a disturbance grows. With no damping, drag slowly pumps up the wobble of
   most lopsided satellites.
 - **drifts:** nothing holds it about some axis, as when a satellite is perfectly square.
-- **one of a family:** its neighbors balance too, and only the one that aims best is listed.
+- **one of a family:** its neighbors balance too, and of those found, the one that aims best is listed.
 
 The search starts from 1,024 orientations. It can miss a balance that few of them lead to, mostly in
 thick air, so confirm a final design with a larger `--starts`. The examples take under a second on
