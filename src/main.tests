@@ -4,6 +4,9 @@ import server/scenarios { CommandResult, run_command }
 const trim_example: [u8] = embed "../examples/trim.json"
 const boom_example: [u8] = embed "../examples/boom.json"
 
+// Each is a description, NAME.json, and the report that it should get, NAME.txt.
+const cases = embed "../cases/"
+
 fn with_tool(scene: fn()) { scenarios.run(main, autostart: false, scene) }
 
 fn one_box(size: Str, camera: Str, extra: Str = "") -> Text {
@@ -88,6 +91,29 @@ test "one density too many loses the recommendation, but not the warning" with s
     expect result.exit_code == 1 and result.stdout.contains("\nThe closest is a boom of ")
     expect result.stdout.contains("  At 5e-12 kg/m³, ") and not result.stdout.contains("  At 5e-13")
     expect result.stdout.contains("Warning: it could also settle upside down")
+  })
+}
+
+fn case_file(name: Str) -> Text {
+  (_, bytes) = cases.first_where(file => file.0 == name) else panic("there's no {name}")
+  bytes.utf8() else panic("{name} is text")
+}
+
+test "a balance that a 1° nudge topples isn't stable, and isn't recommended" with scenarios {
+  set_time_limit(120s)
+  (name, exit_code) = each(
+    ("fin", u8(1)),            // It tumbles after some 40 orbits,
+    ("fin-damped", 0),         // unless it has damping.
+    ("flat-roof", 1),          // It flips in its first orbit, despite its damping.
+    ("shelf", 1),              // Its balances at exactly 90° survive.
+    ("fin-two-densities", 1),  // It topples at only one of them.
+    ("square-boom", 0),        // It turns about the camera's axis, which doesn't count.
+    ("fin-trimmed", 0),        // The designs that aim better topple.
+  )
+
+  with_tool(() => {
+    expect run_command("-", input: case_file("{name}.json"))
+      == CommandResult { exit_code, stdout: case_file("{name}.txt") }
   })
 }
 
