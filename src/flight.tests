@@ -2,14 +2,18 @@
 // none of the linear theory.
 import math { tau }
 import random
+import vectors { vec3 }
 import extra/space { Quat }
+import ./advice
 import ./attitude { Attitude }
 import ./body { Body }
+import ./description
 import ./geometry { Vector, x_axis, y_axis, z_axis }
-import ./samples { air, block, facing, random_blocks }
+import ./samples { air, block, facing, random_blocks, uniform }
 import ./search { find_rests, starting_attitudes }
-import ./settling { settle }
+import ./settling { Rest, settle }
 import ./stability { assess }
+import ./study
 import ./twist { Model }
 
 // The satellite's quaternion and angular velocity, relative to the stars.
@@ -41,14 +45,15 @@ const nudge = 1e-8
 fn stray(model: Model, balance: Attitude, orbits: F64) -> F64 {
   var furthest = 0.0
   for axis in [x_axis, y_axis, z_axis] {
-    furthest = max(furthest, fly(model, balance, axis, orbits))
+    angle = fly(model, balance.turned(axis * nudge), orbits, now => balance.turn_to(now).length())
+    furthest = max(furthest, angle)
   }
 
-  furthest
+  furthest / nudge
 }
 
-fn fly(model: Model, balance: Attitude, axis: Vector, orbits: F64) -> F64 {
-  start = balance.turned(axis * nudge)
+// Starts at rest relative to the orbit, and returns the largest `distance` along the way.
+fn fly(model: Model, start: Attitude, orbits: F64, distance: fn(Attitude) -> F64) -> F64 {
   var state = State { parts: start.rotation.parts, spin: -start.right() }
   var time = 0.0, furthest = 0.0
   step = 0.02
@@ -59,10 +64,10 @@ fn fly(model: Model, balance: Attitude, axis: Vector, orbits: F64) -> F64 {
     d = (state + c * step).change(model, time + step)
     state += (a + b * 2 + c * 2 + d) * (step / 6)
     time += step
-    furthest = max(furthest, balance.turn_to(state.attitude(time)).length())
+    furthest = max(furthest, distance(state.attitude(time)))
   }
 
-  furthest / nudge
+  furthest
 }
 
 test "a lopsided satellite strays from each balance as fast as the verdict says, or not at all" {
@@ -102,4 +107,57 @@ test "a satellite that's called stable on a crease stays put for a hundred orbit
   rest = settle(model, facing(0, 0, 0)) else panic("it settles")
   expect assess(model, rest) == :stable
   expect stray(model, rest.attitude, 100) < 10
+}
+
+// Returns the most that the camera error differs from the balance's, in degrees, in the 200 orbits
+// after a turn of 1° about the axis midway between ahead, right and down.
+fn camera_stray(model: Model, camera: Vector, balance: Attitude) -> F64 {
+  turn = Quat.from_axis_angle(vec3(1.0, 1.0, 1.0), 1.0.to_radians()) else panic("it's an axis")
+  start = Attitude { rotation: turn.times(balance.rotation) }
+  fly(model, start, 200, now => (now.aim_error(camera) - balance.aim_error(camera)).abs())
+}
+
+// A box with an upright or a flat panel. Its left mirrors its right, as on most real satellites, so
+// it balances on a crease, where small disturbances say least about larger ones.
+fn random_finned_box(edit rng: random.Rng) -> description.Description {
+  (x, z) = (uniform(edit rng, -0.3, 0.3), uniform(edit rng, -0.3, 0.3))
+  description.parse("""
+    \{
+      "altitude_km": 400, "densities_kg_m3": [{10.0.pow(uniform(edit rng, -12.5, -11.5))}],
+      "damping_n_m_s": {if rng.chance(0.5) { 0.0 } else { 10.0.pow(uniform(edit rng, -8, -5)) }},
+      "camera": \{"direction": [{uniform(edit rng, -0.3, 0.3)}, 0.1, 1], "max_error_deg": 45},
+      "boxes": [\{"size_m": [{uniform(edit rng, 0.1, 0.3)}, 0.1, 0.34], "mass_kg": 6}],
+      "panels": [\{
+        "size_m": {if rng.chance(0.5) { "[0.3, 0, 0.2]" } else { "[0.3, 0.2, 0]" }},
+        "center_m": [{x}, 0, {z}], "mass_kg": 0.2
+      }],
+      "trim": \{"position_m": [0, 0, -0.15], "mass_kg": \{"from": 0, "to": 0.4, "count": 2}}
+    }
+    """)
+}
+
+test "just the balances that survive a 1° nudge are stable, and the best of them is recommended" {
+  set_time_limit(120s)
+  var rng = random.new(each(0..12))
+  satellite = random_finned_box(edit rng)
+  camera = satellite.camera.axis()
+  studies = study.study_all(satellite, starting_attitudes(50))
+
+  var safe_errors = List<F64>()
+  for tried in studies {
+    [survey] = tried.surveys else panic("there's one density")
+    model = Model(satellite.body(tried.design), satellite.conditions(survey.density))
+    for balance in survey.balances {
+      linear = assess(model, Rest { attitude: balance.attitude, is_loose: balance.is_family })
+      is_nudged = linear.is_stable() and balance.aim_error <= 90
+      if is_nudged and camera_stray(model, camera, balance.attitude) > 10 {
+        expect not balance.stability.is_stable()
+      } else {
+        expect balance.stability == linear
+        if is_nudged and balance.aim_error <= 45 { safe_errors.push(balance.aim_error) }
+      }
+    }
+  }
+
+  expect advice.recommend(studies, satellite.camera)?.worst_error == safe_errors.min()
 }
