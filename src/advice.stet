@@ -110,7 +110,7 @@ pub fn recommend(studies: [Study], camera: Camera) -> Recommendation? {
   claim if result is some(advice) {
     every survey in studies[advice.choice].surveys {
       any balance in survey.balances {
-        balance.stability is not :grows(_) | :drifts and balance.aim_error < 90
+        balance.stability is not :grows(_) | :drifts | :topples and balance.aim_error < 90
       }
     }
   }

@@ -19,6 +19,7 @@ test "one bad density rules a design out" {
     List<Balance>(),
     [found(10.000001)],
     [found(0, :drifts)],
+    [found(0, :topples)],
     [found(0, :grows(50_000)), found(180)],
     [found(F64.nan())],
   )

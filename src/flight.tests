@@ -6,9 +6,10 @@ import vectors { vec3 }
 import extra/space { Quat }
 import ./advice
 import ./attitude { Attitude }
-import ./body { Body }
+import ./body { Block, Body }
 import ./description
 import ./geometry { Vector, x_axis, y_axis, z_axis }
+import ./nudge as nudging
 import ./samples { air, block, facing, random_blocks, uniform }
 import ./search { find_rests, starting_attitudes }
 import ./settling { Rest, settle }
@@ -81,6 +82,7 @@ test "a lopsided satellite strays from each balance as fast as the verdict says,
       }
       :grows(_) | :stable | :fragile => expect stray(model, rest.attitude, 4) < 30
       :drifts => panic("a lopsided satellite is held about every axis")
+      :topples => panic("only a nudge of 1° gives that verdict")
     }
   }
 }
@@ -117,6 +119,29 @@ fn camera_stray(model: Model, camera: Vector, balance: Attitude) -> F64 {
   fly(model, start, 200, now => (now.aim_error(camera) - balance.aim_error(camera)).abs())
 }
 
+test "the program's flight strays as far as this one, to 1%" {
+  set_time_limit(120s)
+  lopsided: List<Block> = [
+    block([0.2, 0.1, 0.3], [0, 0, 0], 4),
+    block([0, 0, 0], [0.05, 0.04, 0.1], 0.5),
+  ]
+  on_a_crease: List<Block> = [lopsided[0], block([0.01, 0.01, 1], [0, 0, -0.65], 0.1)]
+  (parts, density, damping) = each(
+    (lopsided, 0.0, 0.0),
+    (lopsided, 3e-14, 0.0),  // It's still growing at the end, so the flight's length matters.
+    (lopsided, 3e-13, 1e-5),
+    (lopsided, 3e-12, 1e-3),
+    (on_a_crease, 1e-13, 0.0),
+  )
+
+  model = Model(Body(parts), air(density, damping))
+  balance = settle(model, facing(0, 0, 0))?.attitude else panic("it settles")
+  camera = each(z_axis, x_axis)
+  expected = camera_stray(model, camera, balance)
+  expect nudging.stays_within(model, camera, balance, expected * 1.01) == true
+  expect nudging.stays_within(model, camera, balance, expected * 0.99) == false
+}
+
 // A box with an upright or a flat panel. Its left mirrors its right, as on most real satellites, so
 // it balances on a crease, where small disturbances say least about larger ones.
 fn random_finned_box(edit rng: random.Rng) -> description.Description {
@@ -136,10 +161,7 @@ fn random_finned_box(edit rng: random.Rng) -> description.Description {
     """)
 }
 
-test "just the balances that survive a 1° nudge are stable, and the best of them is recommended" {
-  set_time_limit(120s)
-  var rng = random.new(each(0..12))
-  satellite = random_finned_box(edit rng)
+fn expect_flights_to_agree(satellite: description.Description) {
   camera = satellite.camera.axis()
   studies = study.study_all(satellite, starting_attitudes(50))
 
@@ -151,13 +173,28 @@ test "just the balances that survive a 1° nudge are stable, and the best of the
       linear = assess(model, Rest { attitude: balance.attitude, is_loose: balance.is_family })
       is_nudged = linear.is_stable() and balance.aim_error <= 90
       if is_nudged and camera_stray(model, camera, balance.attitude) > 10 {
-        expect not balance.stability.is_stable()
+        expect balance.stability == :topples
       } else {
         expect balance.stability == linear
-        if is_nudged and balance.aim_error <= 45 { safe_errors.push(balance.aim_error) }
+        if is_nudged and balance.aim_error <= satellite.camera.max_error_deg {
+          safe_errors.push(balance.aim_error)
+        }
       }
     }
   }
 
   expect advice.recommend(studies, satellite.camera)?.worst_error == safe_errors.min()
+}
+
+test "just the balances that survive a 1° nudge are stable, and the best of them is recommended" {
+  set_time_limit(120s)
+  var rng = random.new(each(0..12))
+  expect_flights_to_agree(random_finned_box(edit rng))
+}
+
+const trim_example: [u8] = embed "../examples/trim.json"
+
+test "the trim example's verdicts hold in its thickest air, where its heaviest trims topple" {
+  set_time_limit(120s)
+  expect_flights_to_agree(description.parse(trim_example.replace("1e-12, 4e-12, ", "")))
 }

@@ -24,15 +24,16 @@ fn run(input: [u8]) -> CommandResult { run_command("- --starts 50", input: input
 // The trim of 0.3 kg at -0.15 m cancels the telescope's 0.9 kg at 0.05 m.
 test "the best trim puts the center of mass in the middle, and comes with its warning"
     with scenarios {
+  set_time_limit(120s)
   with_tool(() => {
     result = run(trim_example)
     expect result.exit_code == 0 and result.stderr == ""
     expect result.stdout.starts_with("Balances of a trim of 0.3 kg\n")
     expect result.stdout.contains("  center of mass         0, 0, 0 m\n")
     expect result.stdout.contains("At 4e-12 kg/m³: 24 balances, 4 stable\n")
-    expect result.stdout.contains("     0.25  0.58°   2.37°   6.12°  fails        yes\n")
+    expect result.stdout.contains("     0.25  0.58°   2.37°    6.12°  fails        yes\n")
     expect result.stdout.ends_with("""
-            0.5  2.07°   8.78°  24.10°  fails        yes
+            0.5  2.07°   8.78°  155.90°  fails        yes
 
       Recommended: a trim of 0.3 kg
       At every listed density, it has a stable balance with the camera within 0.00° of straight down.
@@ -55,6 +56,7 @@ test "the best trim puts the center of mass in the middle, and comes with its wa
 }
 
 test "the warning repeats every stable upside-down balance in the lists" with scenarios {
+  set_time_limit(120s)
   with_tool(() => {
     (lists, some(warning)) = run(boom_example).stdout.cut_text("Warning:") else panic("it warns")
     flipped = [lists, warning].map(part => {
@@ -86,6 +88,7 @@ test "a refusal says what went wrong at each density" with scenarios {
 }
 
 test "one density too many loses the recommendation, but not the warning" with scenarios {
+  set_time_limit(120s)
   with_tool(() => {
     result = run(boom_example.replace("5e-13]", "5e-13, 5e-12]"))
     expect result.exit_code == 1 and result.stdout.contains("\nThe closest is a boom of ")

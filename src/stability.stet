@@ -10,6 +10,7 @@ pub type Stability =
   | stable   // No disturbance grows.
   | fragile  // None grows, but only the orbit's spin holds it, so any loss of energy topples it.
   | drifts   // Nothing holds it about some axis, so a nudge sets it turning.
+  | topples  // No small disturbance grows, but a nudge of 1° does.
   | grows(doubling_orbits: F64)
 
 pub fn Stability.is_stable(self) -> Bool { self is :stable | :fragile }

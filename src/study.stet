@@ -3,9 +3,11 @@ import parallel
 import ./attitude { Attitude }
 import ./description { Description, Design }
 import ./geometry { Vector }
+import ./nudge
 import ./search { find_rests }
+import ./settling { Rest }
 import ./stability { Stability, assess }
-import ./twist { Model }
+import ./twist { Model, OutOfRange }
 
 pub data Balance {
   attitude: Attitude,
@@ -21,13 +23,62 @@ pub data Survey { density: F64, balances: List<Balance> }
 
 pub data Study { design: Design, surveys: List<Survey> }
 
-fn balances_of(model: Model, camera: Vector, starts: [Attitude]) -> List<Balance> {
-  find_rests(model, camera, starts).map(rest => Balance {
+const widest_stray = 10.0  // degrees of camera error
+
+spec fn survives_nudge(model: Model, camera: Vector, balance: Balance) -> Bool {
+  nudge.stays_within(model, camera, balance.attitude, 10) is some(true)
+}
+
+// The harm: a team trusts a stable balance, and one nudge sends its camera away.
+spec fn can_be_trusted(model: Model, camera: Vector, balance: Balance) -> Bool {
+  if balance.stability is :stable | :fragile and not (balance.aim_error > 90) {
+    survives_nudge(model, camera, balance)
+  }
+}
+
+// The nudge costs no survivor its verdict, and no upside-down balance its warning.
+spec fn loses_nothing(model: Model, camera: Vector, balance: Balance) -> Bool {
+  rest = Rest { attitude: balance.attitude, is_loose: balance.is_family }
+  if balance.aim_error > 90 or survives_nudge(model, camera, balance) {
+    identical(balance.stability, assess(model, rest))
+  }
+}
+
+spec fn is_judged_well(model: Model, camera: Vector, balance: Balance) -> Bool {
+  can_be_trusted(model, camera, balance) and loses_nothing(model, camera, balance)
+}
+
+spec fn is_surveyed_well(satellite: Description, design: Design, survey: Survey) -> Bool
+    fails OutOfRange {
+  model = Model(satellite.body(design), satellite.conditions(survey.density))
+  every balance in survey.balances { is_judged_well(model, satellite.camera.axis(), balance) }
+}
+
+fn judge(model: Model, camera: Vector, rest: Rest) -> Balance {
+  claim if succeeds { is_judged_well(model, camera, result) }
+
+  var balance = Balance {
     attitude: rest.attitude,
     aim_error: rest.attitude.aim_error(camera),
     stability: assess(model, rest),
     is_family: rest.is_loose,
-  })
+  }
+
+  if balance.stability.is_stable() and not balance.is_upside_down() {
+    survives =
+      nudge.stays_within(model, camera, rest.attitude, widest_stray) else fail OutOfRange.wobble
+    if not survives { balance.stability = :topples }
+  }
+
+  balance
+}
+
+fn balances_of(model: Model, camera: Vector, starts: [Attitude]) -> List<Balance> {
+  claim if succeeds {
+    every balance in result { is_judged_well(model, camera, balance) }
+  }
+
+  parallel.map(find_rests(model, camera, starts), rest => judge(model, camera, rest))
 }
 
 pub fn Study.new(satellite: Description, design: Design, starts: [Attitude]) -> Study {
@@ -38,9 +89,15 @@ pub fn Study.new(satellite: Description, design: Design, starts: [Attitude]) -> 
     }
   }
 
+  claim if succeeds {
+    every survey in result.surveys { is_surveyed_well(satellite, design, survey) }
+  }
+
   body = satellite.body(design)
   var surveys = List<Survey>()
   for density in satellite.densities_kg_m3 {
+    invariant every done in surveys { is_surveyed_well(satellite, design, done) }
+
     model = Model(body, satellite.conditions(density))
     surveys.push(Survey { density, balances: balances_of(model, satellite.camera.axis(), starts) })
   }

@@ -36,11 +36,12 @@ pub type Model {
   surfaces: List<Block>,
 }
 
-// Rounding would swamp the answer, or the numbers would overflow.
+// Rounding would swamp the answer, the numbers would overflow, or the work would never end.
 pub table OutOfRange | message: Str {
   inertia            | "the satellite is too large, too small or too thin to calculate with"
   drag               | "the drag is too strong to calculate with"
   damping            | "the damping is too strong to calculate with"
+  wobble             | "the satellite wobbles too fast to calculate with"
 }
 
 const widest_ratio = 1e12

@@ -28,6 +28,7 @@ pub fn stability(verdict: Stability) -> Text {
     :stable => "stable"
     :fragile => "stable until it loses energy"
     :drifts => "drifts"
+    :topples => "topples after a 1° nudge"
     :grows(orbits) if orbits < 99 => "doubles in {printf.format_double(orbits, 'g', 2)} orbits"
     :grows(orbits) => "doubles in {orbits.to_fixed(0)} orbits"
   }
