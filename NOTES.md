@@ -1,28 +1,32 @@
 # Notes
 
 ## Open questions about the spec
-- **Does "a suitable balance at every listed density" mean the same balance?** A balance moves as
-  the air thickens, so each density is judged by itself. The report shows the orientation at each.
-- **What is "suitable"?** Here, the camera is within an angle of straight down that the team gives.
-- **Is a steady drift a "growing disturbance"?** Here it is. A satellite that nothing holds about
-  some axis, such as a perfectly square one on a boom, isn't stable and isn't recommended.
-- **Is there any damping?** The spec names none, so there's none unless the team gives some. Without
-  it, drag makes nearly every lopsided satellite wobble more and more, if slowly, and that counts.
+- **What if a nudged flight can't be finished?** The work grows with the number of swings, and a run
+  mustn't hang. So after 20 million steps, or some 600,000 swings, the design is too extreme to
+  calculate with. That's an error, because either verdict would be a guess.
 
 ## Rules that must always hold
 1. In every listed balance, gravity, drag and the orbit's turning really leave no net twist.
 2. No rotation is listed twice, and none that was found is left out, except that one balance stands
    for a whole continuous family.
-3. A balance isn't called stable if a small disturbance of it grows.
+3. A balance isn't called stable if a small disturbance of it grows, or if the 1° nudge in README.md
+   topples it. One that survives the nudge keeps its verdict, and so does one that's upside down.
 4. A design is recommended only if it has a stable balance that aims the camera well enough at every
-   listed density.
+   listed density. So none is recommended on a balance that the nudge topples.
 5. If any design that was tried passes, one is recommended, and none that passes aims better.
-6. Every stable upside-down balance that was found for the recommended design is shown beside it.
+6. Every stable upside-down balance that was found for the design that's shown is reported beside
+   it.
 
 ## Other rules
+- Each density is judged by itself, so the suitable balance needn't be the same one at each.
+- A balance is suitable if the camera is within an angle of straight down that the team gives.
+- A steady drift is a growing disturbance. A satellite that nothing holds about some axis isn't
+  stable and isn't recommended.
+- There's no damping unless the team gives some. A wobble that drag slowly pumps up counts as growing.
 - Orientations within 0.01° of each other are the same rotation. Families that come within 2° of
   each other are one family.
-- A balance is upside down if the camera is more than 90° from straight down.
+- A balance is upside down if the camera is more than 90° from straight down. One at exactly 90° is
+  nudged.
 - Where two stable balances are on target at one density, the design is scored by the better one.
 - Camera errors are compared to a millionth of a degree. In a tie, the shorter boom wins, and then
   the lighter trim.

@@ -2,8 +2,8 @@
 
 Will a small satellite point its camera at Earth without motors? Describe it as boxes and flat
 panels, and `satpoint` finds the orientations in which gravity, drag and the orbit's turning put no
-net twist on it. It tests each against small disturbances, and picks the boom length or trim mass
-that aims the camera best.
+net twist on it. It tests each against small disturbances and a nudge of 1°, and picks the boom
+length or trim mass that aims the camera best.
 
     stet build
     tmp/main examples/boom.json
@@ -43,17 +43,31 @@ With yaw, pitch and roll all 0, the satellite's x is ahead, y is to the right an
 down. It yaws about z, then pitches about its new y, and then rolls about its new x. `down` and
 `ahead` name the satellite's axes that are nearest to those directions.
 
-- **stable:** no small disturbance grows.
+- **stable:** no small disturbance grows, and unless it's upside down, it survives the nudge below.
 - **stable until it loses energy:** none grows, but only the orbit's spin holds it, and any friction
   would topple it. This still passes, so give your `damping_n_m_s` to rule it out.
+- **topples after a 1° nudge:** no small disturbance grows, but this one does, so it isn't stable.
 - **doubles in N orbits:** a disturbance grows. With no damping, drag slowly pumps up the wobble of
   most lopsided satellites.
 - **drifts:** nothing holds it about some axis, as when a satellite is perfectly square.
 - **one of a family:** its neighbors balance too, and of those found, the one that aims best is listed.
 
+Each balance that would be stable, of either kind, and isn't upside down gets one nudge. It starts at
+rest relative to the orbit, turned 1°, right-handed, about the axis midway between ahead, right and
+down, and flies 200 orbits with its damping. It topples if the camera error ever differs from the
+balance's by more than 10°. Turning that leaves the camera error alone doesn't count. Upside-down
+balances aren't nudged, so that no warning is lost.
+
+That's only one trial: **a larger nudge, another axis or a longer flight may still topple a stable
+balance.** A few flights are chaotic, and then a tiny change in the numbers can change the verdict.
+
 The search starts from 1,024 orientations. It can miss a balance that few of them lead to, mostly in
-thick air, so confirm a final design with a larger `--starts`. The examples take under a second on
-four cores, and one design of 100 parts at three densities takes about 45 seconds.
+thick air, so confirm a final design with a larger `--starts`. The examples take about a second on
+four cores, and one design of 100 parts at three densities can take a minute.
+
+A flight takes longer the faster the satellite wobbles, and the more parts it has. With little
+damping, a few parts take some seconds at 1e-7 kg/m³, and up to a minute or two in thicker air. A
+flight of more than about 600,000 swings is given up, and the run ends with an error.
 
 The satellite is rigid, and Earth is a sphere with still air. Air pushes straight back on the first
 surface that it meets, so parts shade each other, and there's no lift. Sunlight and magnetism are
@@ -66,6 +80,9 @@ left out.
   density, and no listed density is skipped.
 - If any design passes, one is recommended, and no other aims better at its own worst density.
 - The recommendation carries every stable upside-down balance of that design.
+- A balance that isn't upside down is called stable only if the calculated flight after its nudge
+  finished within 10°. One whose flight did, or that's upside down, keeps the verdict that small
+  disturbances gave it. That the calculation follows the real flight is only tested.
 - The search returns no two balances that its comparison calls the same rotation, and merging drops
   only repeats. Reducing a family to one member drops no balance that stands alone.
 
@@ -73,6 +90,6 @@ left out.
 satellite could meet.
 
 **Only tested:** everything else. That includes the twists (against Newton's law and a grid of
-rays), the stability verdicts (against the textbook chart and simulated flights), the comparison of
-rotations, the camera's angle, that the search finds every balance, reading the file, and the
-printed report.
+rays), the stability verdicts (against the textbook chart and simulated flights), the nudged flight
+(against a plainer method), the comparison of rotations, the camera's angle, that the search finds
+every balance, reading the file, and the printed report.
