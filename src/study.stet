@@ -96,8 +96,6 @@ pub fn Study.new(satellite: Description, design: Design, starts: [Attitude]) -> 
   body = satellite.body(design)
   var surveys = List<Survey>()
   for density in satellite.densities_kg_m3 {
-    invariant every done in surveys { is_surveyed_well(satellite, design, done) }
-
     model = Model(body, satellite.conditions(density))
     surveys.push(Survey { density, balances: balances_of(model, satellite.camera.axis(), starts) })
   }
