@@ -63,9 +63,28 @@ fn rates(model: Model, attitude: Attitude, slope: Matrix, extra_damping: F64) ->
 
 // Heavy damping can slow a fall to any speed at all, so growth with next to no wobble always
 // counts.
-fn is_growing(rate: Complex) -> Bool { rate.re > min(slowest_growth, rate.abs() / 100) }
+fn is_growing(rate: Complex) -> Bool {
+  claim if rate.re > 1e-6 and not rate.im.is_nan() { result }
+  claim if rate.re > 1e-30 and rate.im == 0 { result }
+  claim if rate.re <= 0 { not result }
+
+  rate.re > min(slowest_growth, rate.abs() / 100)
+}
 
 pub fn assess(model: Model, rest: Rest) -> Stability {
+  claim result is not :topples
+
+  // So reducing a family to one member never drops a stable balance.
+  claim if rest.is_loose { result is :drifts | :grows(_) }
+
+  // The harm: it's called stable, though a disturbance to one side grows or meets no twist.
+  claim if result is :stable | :fragile {
+    every slope in slopes_around(model, rest.attitude) {
+      not is_loose(model, slope)
+        and (every rate in rates(model, rest.attitude, slope, 0) { not is_growing(rate) })
+    }
+  }
+
   slopes = slopes_around(model, rest.attitude)
   is_free = rest.is_loose or slopes.any(slope => is_loose(model, slope))
   growing = slopes

@@ -44,8 +44,22 @@ spec fn loses_nothing(model: Model, camera: Vector, balance: Balance) -> Bool {
   }
 }
 
+// Only a balance that withstands small disturbances is nudged, and it can only lose by toppling.
+spec fn follows_small_disturbances(model: Model, camera: Vector, balance: Balance) -> Bool {
+  linear = assess(model, Rest { attitude: balance.attitude, is_loose: balance.is_family })
+  if balance.stability is :topples {
+    linear is :stable | :fragile
+      and nudge.stays_within(model, camera, balance.attitude, 10) is some(false)
+  } else {
+    identical(balance.stability, linear)
+  }
+}
+
 spec fn is_judged_well(model: Model, camera: Vector, balance: Balance) -> Bool {
-  can_be_trusted(model, camera, balance) and loses_nothing(model, camera, balance)
+  identical(balance.aim_error, balance.attitude.aim_error(camera))
+    and follows_small_disturbances(model, camera, balance)
+    and can_be_trusted(model, camera, balance)
+    and loses_nothing(model, camera, balance)
 }
 
 spec fn is_surveyed_well(satellite: Description, design: Design, survey: Survey) -> Bool
