@@ -70,6 +70,9 @@ pub data Sweep { from: Amount, to: Amount, count: Count }
     "needs from below to and a count of 2 or more, or from equal to to and a count of 1"
 
 fn Sweep.values(self) -> List<F64> {
+  claim result.size == @count and result[@count - 1] == @to
+  claim if @to <= F64.max_value() { result[0] == @from }
+
   List.filled_by(@count, index => {
     if index == @count - 1 { @to } else { @from + (@to - @from) * (F64(index) / F64(@count - 1)) }
   })
@@ -82,12 +85,31 @@ pub fn parse(source: [u8]) -> Description {
 // One choice of what the team left open. Each is none if the satellite has no such part.
 pub data Design { boom_length: F64?, trim_mass: F64? }
 
+spec fn count_of(sweep: Sweep?) -> Int { sweep?.count else 1 }
+
+// A part that the satellite doesn't have counts as one choice, which is none.
+spec fn is_value(sweep: Sweep?, index: Int, value: F64?) -> Bool {
+  if sweep is some(given) { identical(value, given.values().get(index)) } else { value is none }
+}
+
 // Returns every pairing, from the shortest boom to the longest, and for each, the lightest trim
 // first.
 pub fn Description.designs(self) -> List<Design> {
+  spec booms = count_of(@boom?.length_m)
+  spec trims = count_of(@trim?.mass_kg)
+  claim result.size == booms * trims
+  claim every i in 0..booms {
+    every j in 0..trims {
+      is_value(@boom?.length_m, i, result[i * trims + j].boom_length)
+        and is_value(@trim?.mass_kg, j, result[i * trims + j].trim_mass)
+    }
+  }
+
   lengths = choices(@boom?.length_m)
   masses = choices(@trim?.mass_kg)
-  lengths.flat_map(boom_length => masses.map(trim_mass => Design { boom_length, trim_mass }))
+  List.filled_by(lengths.size * masses.size, index => {
+    Design { boom_length: lengths[index / masses.size], trim_mass: masses[index % masses.size] }
+  })
 }
 
 fn choices(sweep: Sweep?) -> List<F64?> {

@@ -22,6 +22,13 @@ test "the designs pair every boom length with every trim mass" {
   expect pairs == [(0.0, 0.25), (0.0, 0.5), (1.0, 0.25), (1.0, 0.5), (2.0, 0.25), (2.0, 0.5)]
 }
 
+test "a sweep's values rise in even steps" (from_mm: u16, step_mm: u16, steps: u8) {
+  (from, step, count) = (F64(from_mm) / 1000, (F64(step_mm) + 1) / 1000, Int(steps) + 1)
+  values = Sweep { from, to: from + step * F64(count - 1), count }.values()
+  expect values.size == count
+  for index, value in values { expect value.is_near(from + step * F64(index), 1e-9) }
+}
+
 test "with no boom and no trim there's one design" {
   plain = Description { ..parse(full), boom: none, trim: none }
   expect plain.designs() == [Design { boom_length: none, trim_mass: none }]
@@ -46,6 +53,13 @@ test "a design's body has every part in its place" {
 fn complaint(good: Str, bad: Str) -> Text {
   _ = parse(full.replace(good, bad)) catch e { return "{e}" }
   "accepted"
+}
+
+test "a satellite needs a box or a panel, and either will do" {
+  start = `{"altitude_km": 400, "densities_kg_m3": [0],`
+    + `"camera": {"direction": [0, 0, 1], "max_error_deg": 10}`
+  expect parse(start + `, "panels": [{"size_m": [1, 2, 0], "mass_kg": 1}]}`) succeeds
+  expect parse(start + "}") fails _
 }
 
 test "a mistake is refused, with its place" {

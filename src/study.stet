@@ -62,14 +62,39 @@ spec fn is_judged_well(model: Model, camera: Vector, balance: Balance) -> Bool {
     and loses_nothing(model, camera, balance)
 }
 
-spec fn is_surveyed_well(satellite: Description, design: Design, survey: Survey) -> Bool
-    fails OutOfRange {
-  model = Model(satellite.body(design), satellite.conditions(survey.density))
-  every balance in survey.balances { is_judged_well(model, satellite.camera.axis(), balance) }
+spec fn is_listed_as(rest: Rest, balance: Balance) -> Bool {
+  identical(balance.attitude, rest.attitude) and balance.is_family == rest.is_loose
+}
+
+// These are just the balances that the search returns, in its order, and each is judged well.
+spec fn lists_all(model: Model, camera: Vector, starts: [Attitude], balances: [Balance]) -> Bool {
+  rests = find_rests(model, camera, starts)
+  balances.size == rests.size
+    and (every i, balance in balances {
+      is_listed_as(rests[i], balance) and is_judged_well(model, camera, balance)
+    })
+}
+
+spec fn is_studied_well(satellite: Description, starts: [Attitude], study: Study) -> Bool {
+  study.surveys.size == satellite.densities_kg_m3.size
+    and (every i, survey in study.surveys {
+      identical(survey.density, satellite.densities_kg_m3[i])
+        and Model(satellite.body(study.design), satellite.conditions(survey.density)) returns model
+        and lists_all(model, satellite.camera.axis(), starts, survey.balances)
+    })
 }
 
 fn judge(model: Model, camera: Vector, rest: Rest) -> Balance {
-  claim if succeeds { is_judged_well(model, camera, result) }
+  claim if succeeds {
+    is_listed_as(rest, result) and is_judged_well(model, camera, result)
+  }
+
+  // Only a flight that was needed, and was given up, is an error.
+  claim if fails {
+    assess(model, rest) is :stable | :fragile
+      and not (rest.attitude.aim_error(camera) > 90)
+      and nudge.stays_within(model, camera, rest.attitude, 10) is none
+  }
 
   var balance = Balance {
     attitude: rest.attitude,
@@ -88,23 +113,15 @@ fn judge(model: Model, camera: Vector, rest: Rest) -> Balance {
 }
 
 fn balances_of(model: Model, camera: Vector, starts: [Attitude]) -> List<Balance> {
-  claim if succeeds {
-    every balance in result { is_judged_well(model, camera, balance) }
-  }
+  claim if succeeds { lists_all(model, camera, starts, result) }
 
   parallel.map(find_rests(model, camera, starts), rest => judge(model, camera, rest))
 }
 
 pub fn Study.new(satellite: Description, design: Design, starts: [Attitude]) -> Study {
-  // No listed density is skipped.
+  // No listed density is skipped, and no balance that's found at one.
   claim if succeeds {
-    result.surveys.size == satellite.densities_kg_m3.size and every i, survey in result.surveys {
-      identical(survey.density, satellite.densities_kg_m3[i])
-    }
-  }
-
-  claim if succeeds {
-    every survey in result.surveys { is_surveyed_well(satellite, design, survey) }
+    identical(result.design, design) and is_studied_well(satellite, starts, result)
   }
 
   body = satellite.body(design)
@@ -118,5 +135,11 @@ pub fn Study.new(satellite: Description, design: Design, starts: [Attitude]) -> 
 }
 
 pub fn study_all(satellite: Description, starts: [Attitude]) -> List<Study> {
+  claim if succeeds {
+    result.size == satellite.designs().size and every i, study in result {
+      identical(study.design, satellite.designs()[i]) and is_studied_well(satellite, starts, study)
+    }
+  }
+
   parallel.map(satellite.designs(), design => Study(satellite, design, starts))
 }
