@@ -38,6 +38,8 @@ const same_closeness = (0.01 / 2).to_radians().cos()
 // Attitudes within a hundredth of a degree count as the same rotation.
 pub fn Attitude.is_same(self, other: Attitude) -> Bool { @closeness(other) >= same_closeness }
 
+pub proof fn sameness_is_mutual(a: Attitude, b: Attitude) { claim a.is_same(b) == b.is_same(a) }
+
 // Returns the angle in degrees from straight down to `camera`, a direction in the satellite's
 // coordinates. It's rounded to a millionth of a degree, so that rounding errors don't break ties.
 pub fn Attitude.aim_error(self, camera: Vector) -> F64 {

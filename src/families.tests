@@ -1,7 +1,7 @@
 import vectors { vec3 }
 import ./body { Block, Body }
 import ./geometry { origin, yaw_pitch_roll, z_axis }
-import ./samples { air, block }
+import ./samples { air, block, facing }
 import ./search { find_rests, starting_attitudes }
 
 fn rests_of(blocks: [Block], density: F64) -> List<Rest> {
@@ -36,4 +36,39 @@ test "the shadow on a boom holds a square satellite faintly, with a face or a co
   parts = [block([0.1, 0.1, 0.3], [0, 0, 0], 4), block([0.01, 0.01, 1], [0, 0, -0.65], 0.1)]
   upright = rests_of(parts, 1e-13).filter(rest => rest.attitude.aim_error(z_axis) < 45)
   expect upright.size == 8 and upright.all(rest => not rest.is_loose)
+}
+
+// A square box's family is fixed by the way that its long axis lies, whatever its turn about that.
+type Lie = down | up | ahead | behind | right | left
+
+fn lying(lie: Lie, spin_deg: F64) -> Rest {
+  (pitch, roll) = match lie {
+    :down => (0.0, 0.0)
+    :up => (0.0, 180.0)
+    :ahead => (90.0, 0.0)
+    :behind => (-90.0, 0.0)
+    :right => (0.0, -90.0)
+    :left => (0.0, 90.0)
+  }
+
+  Rest { attitude: facing(0, pitch, roll).turned(z_axis * spin_deg.to_radians()), is_loose: true }
+}
+
+test "just the first of each family is kept, in any order" (members: List<(Lie, u8)>) {
+  var rests = List<Rest>(), firsts = List<Rest>(), seen = Set<Lie>()
+  for (lie, spin) in members {
+    rest = lying(lie, F64(spin) * 1.4)
+    rests.push(rest)
+    if not seen.has(lie) { firsts.push(rest) }
+    seen.add(lie)
+  }
+
+  expect thin_out(Model(Body([block([0.1, 0.1, 0.3], [0, 0, 0], 4)]), air(0)), rests) == firsts
+}
+
+test "a balance that joins two families makes them one" {
+  model = Model(Body([block([0.2, 0.1, 0.3], [0, 0, 0], 4)]), air(0))
+  rests = [0.0, 3, 1.5].map(yaw => Rest { attitude: facing(yaw, 0, 0), is_loose: true })
+  expect thin_out(model, rests[..2]) == rests[..2]
+  expect thin_out(model, rests) == [rests[0]]
 }

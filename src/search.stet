@@ -3,9 +3,9 @@ import math { tau }
 import parallel
 import extra/space { Quat }
 import ./attitude { Attitude }
-import ./families { thin_out }
+import ./families { is_one_family, thin_out }
 import ./geometry { Vector, yaw_pitch_roll }
-import ./settling { Rest, is_balanced, settle }
+import ./settling { Rest, has_no_repeats, is_balanced, settle }
 import ./twist { Model }
 
 // Returns the 24 attitudes that are square to the orbit, and then `count` more, spread evenly.
@@ -29,35 +29,89 @@ pub fn starting_attitudes(count: Size) -> List<Attitude> {
   starts
 }
 
-pub spec fn has_no_repeats(rests: [Rest]) -> Bool {
-  every j in 0..rests.size {
-    every i in 0..j { not rests[i].attitude.is_same(rests[j].attitude) }
-  }
+spec fn stands_for(kept: Rest, rest: Rest) -> Bool {
+  identical(kept, rest) or kept.attitude.is_same(rest.attitude)
 }
 
-// Keeps the first of each rotation.
-fn merge(found: [Rest]) -> List<Rest> {
-  claim has_no_repeats(result)
-  claim every rest in found {
-    any kept in result {
-      identical(kept, rest) or kept.attitude.is_same(rest.attitude)
-    }
+spec fn has_rotation(rests: [Rest], rest: Rest) -> Bool {
+  any kept in rests { stands_for(kept, rest) }
+}
+
+// Adds the first of each rotation that `merged` doesn't have yet.
+fn merge(edit merged: List<Rest>, found: [Rest]) {
+  claim if has_no_repeats(old merged) { has_no_repeats(merged) }
+  claim every rest in found { has_rotation(merged, rest) }
+  claim every rest in old merged {
+    any kept in merged { identical(kept, rest) }
   }
 
-  claim every kept in result {
-    any rest in found { identical(kept, rest) }
+  claim every kept in merged {
+    (any rest in old merged { identical(kept, rest) })
+      or (any rest in found { identical(kept, rest) })
   }
 
-  var merged = List<Rest>()
   for rest in found {
     if not merged.any(kept => kept.attitude.is_same(rest.attitude)) { merged.push(rest) }
   }
-
-  merged
 }
 
 fn settle_all(model: Model, starts: [Attitude]) -> List<Rest> {
+  claim every rest in result { is_balanced(model, rest.attitude) }
+  claim every start in starts {
+    if settle(model, start) is some(rest) {
+      any settled in result { identical(settled, rest) }
+    }
+  }
+
   parallel.map(starts, start => settle(model, start)).filter_map(rest => rest)
+}
+
+fn twin_of(rest: Rest) -> Rest { Rest { ..rest, attitude: rest.attitude.rolled_over() } }
+
+spec fn has_twin(model: Model, rests: [Rest], rest: Rest) -> Bool {
+  if is_balanced(model, twin_of(rest).attitude) { has_rotation(rests, twin_of(rest)) }
+}
+
+// Every balance has a twin that's rolled over, so an upside-down one is never left to luck.
+fn twins(model: Model, rests: [Rest]) -> List<Rest> {
+  claim every twin in result { is_balanced(model, twin.attitude) }
+  claim every rest in rests {
+    if is_balanced(model, twin_of(rest).attitude) {
+      any twin in result { identical(twin, twin_of(rest)) }
+    }
+  }
+
+  var found = List<Rest>()
+  for rest in rests {
+    twin = twin_of(rest)
+    if is_balanced(model, twin.attitude) { found.push(twin) }
+  }
+
+  found
+}
+
+// Returns each rotation that a start leads to, and its twin. Nothing is merged after this, since a
+// second merge could drop the balance that stands for one that the first had dropped.
+fn distinct_rests(model: Model, starts: [Attitude]) -> List<Rest> {
+  claim has_no_repeats(result)
+  claim every rest in result { is_balanced(model, rest.attitude) }
+  claim every start in starts {
+    if settle(model, start) is some(rest) {
+      any kept in result { stands_for(kept, rest) and has_twin(model, result, kept) }
+    }
+  }
+
+  settled = settle_all(model, starts)
+  var found = List<Rest>()
+  merge(edit found, settled)
+  spec direct = found
+  merge(edit found, twins(model, found))
+  prove every rest in direct { has_twin(model, found, rest) }
+  prove every rest in settled {
+    any kept in found { stands_for(kept, rest) and has_twin(model, found, kept) }
+  }
+
+  found
 }
 
 // Returns the balances that the starts lead to, with the one that aims the camera best first.
@@ -65,12 +119,29 @@ pub fn find_rests(model: Model, camera: Vector, starts: [Attitude]) -> List<Rest
   claim has_no_repeats(result)
   claim every rest in result { is_balanced(model, rest.attitude) }
 
-  var found = merge(settle_all(model, starts))
+  // Each rotation that was found is listed, or else a member of its family that aims no worse.
+  spec distinct = distinct_rests(model, starts)
+  claim every rest in distinct {
+    any kept in result {
+      identical(kept, rest)
+        or (is_one_family(model, distinct, kept, rest)
+          and not (kept.attitude.aim_error(camera) > rest.attitude.aim_error(camera)))
+    }
+  }
 
-  // Every balance has a twin that's rolled over, so an upside-down one is never left to luck.
-  twins = found.map(rest => Rest { ..rest, attitude: rest.attitude.rolled_over() })
-  found += twins.filter(twin => is_balanced(model, twin.attitude))
-  prove every rest in found { is_balanced(model, rest.attitude) }
+  var found = distinct_rests(model, starts)
   found.sort_by(rest => rest.attitude.aim_error(camera))
-  merge(thin_out(model, found))
+  prove every a in found {
+    every b in found {
+      if is_one_family(model, found, a, b) { is_one_family(model, distinct, a, b) }
+    }
+  }
+
+  prove every j, later in found {
+    every i in 0..j {
+      not (found[i].attitude.aim_error(camera) > later.attitude.aim_error(camera))
+    }
+  }
+
+  thin_out(model, found)
 }

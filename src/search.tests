@@ -17,7 +17,9 @@ test "a rotation is kept once, however it's written" {
   rests = [facing(10, 0, 0), facing(0, 0, 180), facing(370, 0, 0), facing(180, 180, 0)].map(
     attitude => Rest { attitude, is_loose: false }
   )
-  expect merge(rests) == [rests[0], rests[1]]
+  var merged = List<Rest>()
+  merge(edit merged, rests)
+  expect merged == [rests[0], rests[1]]
 }
 
 test "in a vacuum, a box has just the 24 balances that line its edges up with the orbit" {

@@ -20,6 +20,12 @@ pub data Rest {
   is_loose: Bool,  // It can turn about some axis and meet no twist, so its neighbors balance too.
 }
 
+pub spec fn has_no_repeats(rests: [Rest]) -> Bool {
+  every j in 0..rests.size {
+    every i in 0..j { not rests[i].attitude.is_same(rests[j].attitude) }
+  }
+}
+
 pub fn is_balanced(model: Model, attitude: Attitude) -> Bool {
   model.net_twist(attitude).length() <= negligible * model.scale
 }
