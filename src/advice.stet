@@ -8,13 +8,13 @@ pub data Recommendation {
   traps: List<Survey>,  // for each density, the stable balances that miss the target
 }
 
-spec fn holds_still(balance: Balance) -> Bool { balance.stability is :stable | :fragile }
+pub spec fn holds_still(balance: Balance) -> Bool { balance.stability is :stable | :fragile }
 
-spec fn can_aim_within(survey: Survey, degrees: F64) -> Bool {
+pub spec fn can_aim_within(survey: Survey, degrees: F64) -> Bool {
   any balance in survey.balances { holds_still(balance) and balance.aim_error <= degrees }
 }
 
-spec fn always_aims_within(study: Study, degrees: F64) -> Bool {
+pub spec fn always_aims_within(study: Study, degrees: F64) -> Bool {
   study.surveys.size > 0 and (every survey in study.surveys { can_aim_within(survey, degrees) })
 }
 
@@ -25,7 +25,7 @@ spec fn is_held_back_to(study: Study, degrees: F64) -> Bool {
   }
 }
 
-spec fn shows_every_upside_down(shown: [Survey], study: Study) -> Bool {
+pub spec fn shows_every_upside_down(shown: [Survey], study: Study) -> Bool {
   shown.size == study.surveys.size
     and (every i, survey in study.surveys {
       identical(shown[i].density, survey.density)
@@ -37,9 +37,14 @@ spec fn shows_every_upside_down(shown: [Survey], study: Study) -> Bool {
     })
 }
 
+spec fn is_in(survey: Survey, balance: Balance) -> Bool {
+  any listed in survey.balances { identical(listed, balance) }
+}
+
 // Returns the stable balance that aims the camera best, if its error is at most `limit`.
 pub fn best_aim(survey: Survey, limit: F64) -> Balance? {
   claim (result is not none) == can_aim_within(survey, limit)
+  claim if result is some(best) { holds_still(best) and is_in(survey, best) }
   claim if result is some(best) {
     best.aim_error <= limit
       and can_aim_within(survey, best.aim_error)
@@ -79,6 +84,14 @@ pub fn worst_error(study: Study, limit: F64) -> F64? {
 // Returns the stable balances in which the satellite could be stuck with its camera off target.
 pub fn traps(study: Study, camera: Camera) -> List<Survey> {
   claim shows_every_upside_down(result, study)
+  claim every i, survey in study.surveys {
+    every balance: Balance {
+      is_in(result[i], balance)
+        == (is_in(survey, balance)
+          and holds_still(balance)
+          and balance.aim_error > camera.max_error_deg)
+    }
+  }
 
   study.surveys.map(survey => Survey {
     density: survey.density,
@@ -106,6 +119,15 @@ pub fn recommend(studies: [Study], camera: Camera) -> Recommendation? {
     }
   }
 
+  // Every earlier design does worse.
+  claim if result is some(advice) {
+    every study in studies[..advice.choice] { not always_aims_within(study, advice.worst_error) }
+  }
+
+  claim if result is some(advice) {
+    identical(advice.traps, traps(studies[advice.choice], camera))
+  }
+
   // The harm: the team flies it, and at some density it can only tumble or look away from Earth.
   claim if result is some(advice) {
     every survey in studies[advice.choice].surveys {
@@ -122,6 +144,11 @@ pub fn recommend(studies: [Study], camera: Camera) -> Recommendation? {
         or (best is some((_, least)) and is_held_back_to(done, least))
     }
 
+    invariant if best is some((position, least)) {
+      position < index
+        and every earlier in studies[..position] { not always_aims_within(earlier, least) }
+    }
+
     error = worst_error(study, camera.max_error_deg) else continue
     if best is not some((_, least)) or error < least { best = (index, error) }
   }
@@ -130,9 +157,34 @@ pub fn recommend(studies: [Study], camera: Camera) -> Recommendation? {
   Recommendation { choice, worst_error: least, traps: traps(studies[choice], camera) }
 }
 
+spec fn densities_failed(study: Study, camera: Camera) -> Int {
+  study.surveys.count(survey => not can_aim_within(survey, camera.max_error_deg))
+}
+
+// Between designs that fail as often, the worst density decides. Every error is within 180°.
+spec fn is_as_close(study: Study, other: Study, camera: Camera) -> Bool {
+  lead = densities_failed(other, camera) - densities_failed(study, camera)
+  if lead == 0 and always_aims_within(other, 180) {
+    worst_error(study, 180) is some(worst) and is_held_back_to(other, worst)
+  } else {
+    lead >= 0
+  }
+}
+
 // When no design passes, returns the one that passes at the most densities, and of those, the one
 // whose stable balances aim best.
 pub fn closest(studies: [Study], camera: Camera) -> Size? {
+  claim (result is none) == studies.is_empty()
+  claim if result is some(position) {
+    position < studies.size
+      and every other in studies { is_as_close(studies[position], other, camera) }
+  }
+
+  // The first wins a tie.
+  claim if result is some(position) {
+    every earlier in studies[..position] { not is_as_close(earlier, studies[position], camera) }
+  }
+
   studies.find_min_by(
     study => (
       study.surveys.count(survey => best_aim(survey, camera.max_error_deg) is none),
