@@ -41,14 +41,10 @@ fn overview(satellite: Description, shown: Study) -> Text {
   )
 }
 
-fn table_of(surveys: [Survey]) -> Text {
-  balance_table(surveys.flat_map(survey => survey.balances.map(found => (survey.density, found))))
-}
-
 fn balances(survey: Survey) -> Text {
   count = survey.balances.size.with_noun("balance", "balances")
   stable = survey.balances.count(balance => balance.stability.is_stable())
-  "At {wording.density(survey.density)}: {count}, {stable} stable\n{table_of([survey])}"
+  "At {wording.density(survey.density)}: {count}, {stable} stable\n{balance_table([survey])}"
 }
 
 fn comparison(satellite: Description, studies: [Study], choice: Size?) -> Text {
@@ -83,7 +79,8 @@ fn can_flip(surveys: [Survey]) -> Bool {
 
 fn endorsement(chosen: Study, worst_error: F64, camera: Camera) -> Text {
   aims = chosen.surveys.map(survey => {
-    (survey.density, best_aim(survey, camera.max_error_deg) else panic("it passes everywhere"))
+    best = best_aim(survey, camera.max_error_deg) else panic("it passes everywhere")
+    Survey { density: survey.density, balances: [best] }
   })
 
   "Recommended: {wording.design(chosen.design)}\n"
@@ -124,5 +121,5 @@ fn warning(traps: [Survey]) -> Text {
   }
 
   risk = if can_flip(traps) { "upside down" } else { "off target" }
-  "Warning: it could also settle {risk}. These balances are stable too.\n{table_of(traps)}"
+  "Warning: it could also settle {risk}. These balances are stable too.\n{balance_table(traps)}"
 }

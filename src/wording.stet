@@ -1,11 +1,12 @@
 // Balances, designs and numbers, in the words that the report uses.
 import printf
 import unicode
+import ./advice { holds_still }
 import ./attitude { Attitude }
 import ./description { Design }
 import ./geometry { Vector }
 import ./stability { Stability }
-import ./study { Balance }
+import ./study { Balance, Survey }
 
 // Up to six digits, with no trailing zeros.
 pub fn number(x: F64) -> Text { printf.format_double(x, 'g', 6) }
@@ -24,6 +25,8 @@ pub fn design(choice: Design) -> Text {
 }
 
 pub fn stability(verdict: Stability) -> Text {
+  claim result.starts_with("stable") == (verdict is :stable | :fragile)
+
   match verdict {
     :stable => "stable"
     :fragile => "stable until it loses energy"
@@ -53,6 +56,9 @@ fn nearest_axis(direction: Vector) -> Text {
 }
 
 fn verdict(balance: Balance) -> Text {
+  claim result.starts_with("stable") == holds_still(balance)
+  claim if holds_still(balance) and balance.aim_error > 90 { result.contains("UPSIDE DOWN") }
+
   var words = stability(balance.stability)
   if balance.stability.is_stable() and balance.is_upside_down() { words += ", UPSIDE DOWN" }
   if balance.is_family { words += ", one of a family" }
@@ -65,18 +71,39 @@ pub fn indented_table(rows: [List<Text>], numeric: Size) -> Text {
   table.lines().map(line => "  {line}\n").join("")
 }
 
-// Each row is a density and a balance at it.
-pub fn balance_table(found: [(F64, Balance)]) -> Text {
+fn balance_row(kg_m3: F64, balance: Balance) -> List<Text> {
+  claim result.size == 8
+  claim result[0] == number(kg_m3) and result[1] == degrees(balance.aim_error)
+  claim result[2..5] == yaw_pitch_roll(balance.attitude) and result[7] == verdict(balance)
+
+  var row: List<Text> = [number(kg_m3), degrees(balance.aim_error)]
+  row += yaw_pitch_roll(balance.attitude)
+  row += [nearest_axis(balance.attitude.down()), nearest_axis(balance.attitude.ahead())]
+  row.push(verdict(balance))
+  row
+}
+
+pub fn balance_table(surveys: [Survey]) -> Text {
+  // There's a row for each balance, and only a heading besides.
+  claim any indented_table(cells, _) returned table {
+    table == result
+      and cells.size == 1 + surveys.sum(survey => survey.balances.size)
+      and every survey in surveys {
+        every balance in survey.balances { cells.has(balance_row(survey.density, balance)) }
+      }
+  }
+
   var rows: List<List<Text>> = [
     ["density", "camera error", "yaw", "pitch", "roll", "down", "ahead", "disturbance"],
   ]
 
-  for (kg_m3, balance) in found {
-    var row: List<Text> = [number(kg_m3), degrees(balance.aim_error)]
-    row += yaw_pitch_roll(balance.attitude)
-    row += [nearest_axis(balance.attitude.down()), nearest_axis(balance.attitude.ahead())]
-    row.push(verdict(balance))
-    rows.push(row)
+  for survey in surveys {
+    for balance in survey.balances { rows.push(balance_row(survey.density, balance)) }
+  }
+
+  prove rows.size == 1 + surveys.sum(survey => survey.balances.size)
+  prove every survey in surveys {
+    every balance in survey.balances { rows.has(balance_row(survey.density, balance)) }
   }
 
   indented_table(rows, 7)

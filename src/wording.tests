@@ -20,6 +20,8 @@ test "the angles that are shown describe the attitude" {
 
 expect stability(:grows(0.0712)) == "doubles in 0.071 orbits"
 expect stability(:grows(12345.6)) == "doubles in 12346 orbits"
+expect stability(:fragile) == "stable until it loses energy"
+expect design(Design { boom_length: 2, trim_mass: 0.5 }) == "a boom of 2 m and a trim of 0.5 kg"
 expect design(Design { boom_length: 0.1 + 0.2, trim_mass: none }) == "a boom of 0.3 m"
 
 test "a table of balances" {
@@ -37,7 +39,8 @@ test "a table of balances" {
     is_family: false,
   }
 
-  expect balance_table([(1e-12, leaning), (2.5e-12, flipped)]).lines() == [
+  thin = Survey { density: 1e-12, balances: [leaning] }
+  expect balance_table([thin, Survey { density: 2.5e-12, balances: [flipped] }]).lines() == [
     "  density  camera error     yaw  pitch     roll  down  ahead  disturbance",
     "    1e-12         5.00°  90.00°  0.00°    5.00°    +z     -y  drifts, one of a family",
     "  2.5e-12       180.00°   0.00°  0.00°  180.00°    -z     +x  stable, UPSIDE DOWN",
