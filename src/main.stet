@@ -1,9 +1,8 @@
 import cli
 import io
 import system
-import ./advice
 import ./description
-import ./report
+import ./report { Report }
 import ./search
 import ./study
 
@@ -26,10 +25,10 @@ fn main() -> u8 {
     return complain("{e.message}. Check the units.")
   }
 
-  recommendation = advice.recommend(studies, satellite.camera)
-  io.with_stdout(print => print(report.write(satellite, studies, recommendation))) catch e {
+  report = Report(satellite, studies)
+  io.with_stdout(print => print(report.text())) catch e {
     return complain("the output is incomplete: {e}")
   }
 
-  if recommendation is none { 1 } else { 0 }
+  if report.has_recommendation { 0 } else { 1 }
 }

@@ -1,12 +1,53 @@
 // What the command prints. The verdict comes last, where it stays on the screen.
 import math { tau }
-import ./advice { Recommendation, best_aim }
+import ./advice { always_aims_within, best_aim, holds_still }
 import ./description { Camera, Description }
 import ./study { Study, Survey }
 import ./wording { balance_table, degrees, indented_table, number }
 
-pub fn write(satellite: Description, studies: [Study], recommendation: Recommendation?) -> Text {
+spec fn has_stable(surveys: [Survey], beyond_degrees: F64) -> Bool {
+  any survey in surveys {
+    any balance in survey.balances { holds_still(balance) and balance.aim_error > beyond_degrees }
+  }
+}
+
+pub data Report { sections: List<Text>, has_recommendation: Bool }
+
+pub fn Report.text(self) -> Text { @sections.join("\n") }
+
+pub fn Report.new(satellite: Description, studies: [Study]) -> Report {
+  spec advised = advice.recommend(studies, satellite.camera)
+  spec featured = studies[advised?.choice else advice.closest(studies, satellite.camera) else 0]
+  spec count = featured.surveys.size
+  claim result.has_recommendation
+    == any study in studies { always_aims_within(study, satellite.camera.max_error_deg) }
+
+  // It lists the balances of the design that's recommended, or else of the closest.
+  claim result.sections.size == count + if studies.size > 1 { 4 } else { 3 }
+  claim result.sections[0] == overview(satellite, featured)
+  claim every i, survey in featured.surveys { result.sections[i + 1] == balances(survey) }
+  claim if studies.size > 1 {
+    result.sections[count + 1] == comparison(satellite, studies, advised?.choice)
+  }
+
+  // It ends with the verdict on that same design, and that design's warning.
+  claim result.sections.last_items(2) == [
+    if advised is some(chosen) {
+      endorsement(featured, chosen.worst_error, satellite.camera)
+    } else {
+      refusal(featured, studies.size, satellite.camera)
+    },
+    warning(advice.traps(featured, satellite.camera)),
+  ]
+
+  // The harm: it can settle upside down, and the team isn't told.
+  claim if has_stable(featured.surveys, 90) {
+    result.sections.last() is some(last)
+      and last.starts_with("Warning: it could also settle upside down")
+  }
+
   camera = satellite.camera
+  recommendation = advice.recommend(studies, camera)
   position = recommendation?.choice else advice.closest(studies, camera)
   shown = studies[position else panic("there's always a design")]
 
@@ -22,10 +63,12 @@ pub fn write(satellite: Description, studies: [Study], recommendation: Recommend
     sections += [refusal(shown, studies.size, camera), warning(advice.traps(shown, camera))]
   }
 
-  sections.join("\n")
+  Report { sections, has_recommendation: recommendation is not none }
 }
 
 fn overview(satellite: Description, shown: Study) -> Text {
+  claim result.starts_with("Balances of {wording.design(shown.design)}\n")
+
   body = satellite.body(shown.design)
   center = [body.center_of_mass.x, body.center_of_mass.y, body.center_of_mass.z]
   moments = [body.inertia.x.x, body.inertia.y.y, body.inertia.z.z]
@@ -42,12 +85,21 @@ fn overview(satellite: Description, shown: Study) -> Text {
 }
 
 fn balances(survey: Survey) -> Text {
+  claim result.starts_with("At {wording.density(survey.density)}: ")
+  claim result.ends_with(balance_table([survey]))
+
   count = survey.balances.size.with_noun("balance", "balances")
   stable = survey.balances.count(balance => balance.stability.is_stable())
   "At {wording.density(survey.density)}: {count}, {stable} stable\n{balance_table([survey])}"
 }
 
 fn comparison(satellite: Description, studies: [Study], choice: Size?) -> Text {
+  claim any indented_table(cells, _) returned table {
+    result.ends_with(table) and cells.size == studies.size + 1 and every i, study in studies {
+      cells[i + 1] == design_row(study, satellite.camera, choice == i)
+    }
+  }
+
   var heading = List<Text>()
   if satellite.boom is not none { heading.push("boom m") }
   if satellite.trim is not none { heading.push("trim kg") }
@@ -56,19 +108,34 @@ fn comparison(satellite: Description, studies: [Study], choice: Size?) -> Text {
 
   var rows: List<List<Text>> = [heading + ["verdict", "stable upside down"]]
   for index, study in studies {
-    var row = [study.design.boom_length, study.design.trim_mass].filter_map(x => x.map(number))
-    for survey in study.surveys {
-      row.push(best_aim(survey, 180).map(best => degrees(best.aim_error)) else "none")
-    }
-
-    passes = advice.worst_error(study, satellite.camera.max_error_deg) is not none
-    row.push(if choice == index { "recommended" } else if passes { "passes" } else { "fails" })
-    row.push(if can_flip(study.surveys) { "yes" } else { "no" })
-    rows.push(row)
+    rows.push(design_row(study, satellite.camera, choice == index))
   }
 
   "Designs tried, with the camera error of the best stable balance at each density\n"
     + indented_table(rows, numeric)
+}
+
+fn design_row(study: Study, camera: Camera, is_chosen: Bool) -> List<Text> {
+  claim result.size >= 2 and {
+    verdict = result[result.size - 2]
+    (verdict == "recommended") == is_chosen
+      and (verdict == "passes")
+        == (not is_chosen and always_aims_within(study, camera.max_error_deg))
+      and (verdict == "fails")
+        == (not is_chosen and not always_aims_within(study, camera.max_error_deg))
+  }
+
+  claim result.last() == if has_stable(study.surveys, 90) { "yes" } else { "no" }
+
+  var row = [study.design.boom_length, study.design.trim_mass].filter_map(x => x.map(number))
+  for survey in study.surveys {
+    row.push(best_aim(survey, 180).map(best => degrees(best.aim_error)) else "none")
+  }
+
+  passes = advice.worst_error(study, camera.max_error_deg) is not none
+  row.push(if is_chosen { "recommended" } else if passes { "passes" } else { "fails" })
+  row.push(if can_flip(study.surveys) { "yes" } else { "no" })
+  row
 }
 
 fn can_flip(surveys: [Survey]) -> Bool {
@@ -78,6 +145,16 @@ fn can_flip(surveys: [Survey]) -> Bool {
 }
 
 fn endorsement(chosen: Study, worst_error: F64, camera: Camera) -> Text {
+  claim result.starts_with("Recommended: {wording.design(chosen.design)}\n")
+  claim any balance_table(listed) returned table {
+    result.ends_with("within {degrees(worst_error)} of straight down.\n{table}")
+      and listed.size == chosen.surveys.size
+      and every i, survey in chosen.surveys {
+        best_aim(survey, camera.max_error_deg) is some(best)
+          and identical(listed[i], Survey { density: survey.density, balances: [best] })
+      }
+  }
+
   aims = chosen.surveys.map(survey => {
     best = best_aim(survey, camera.max_error_deg) else panic("it passes everywhere")
     Survey { density: survey.density, balances: [best] }
@@ -89,6 +166,8 @@ fn endorsement(chosen: Study, worst_error: F64, camera: Camera) -> Text {
 }
 
 fn refusal(closest: Study, tried: Size, camera: Camera) -> Text {
+  claim result.starts_with("Nothing is recommended")
+
   var text = "Nothing is recommended: no design has a stable balance with the camera within "
   text += "{number(camera.max_error_deg)}° of straight down at every listed density.\n"
   if tried > 1 { text += "The closest is {wording.design(closest.design)}.\n" }
@@ -116,6 +195,9 @@ fn shortfall(survey: Survey, camera: Camera) -> Text {
 }
 
 fn warning(traps: [Survey]) -> Text {
+  claim result.starts_with("Warning: it could also settle upside down") == has_stable(traps, 90)
+  claim if traps.any(survey => survey.balances.size > 0) { result.ends_with(balance_table(traps)) }
+
   if traps.all(survey => survey.balances.is_empty()) {
     return "No stable balance was found that's upside down or off target.\n"
   }
