@@ -2,7 +2,7 @@ import cli
 import io
 import system
 import ./description
-import ./report { Report }
+import ./report { Report, has_passing_design }
 import ./search
 import ./study
 
@@ -17,7 +17,39 @@ Options is cli.Cli { file as "FILE", starts as "--starts N" }
 
 fn complain(message: Str) -> u8 { io.report(2, "satpoint: {system.unquoted_line(message)}") }
 
+// Nothing else can print, since a child program or a write to /dev/stdout wouldn't be counted.
+claim never uses programs
+claim never uses files except [files.read]
+
 fn main() -> u8 {
+  // The satellite in the file is studied once, from as many starts as were asked for.
+  claim study.study_all.calls.size <= 1
+  claim description.parse never returned _ or study.study_all called
+  claim before study.study_all(studied, starts) {
+    (any io.Reader.read_all(_, _) returned bytes {
+      any description.parse(text) returned parsed { text == bytes and identical(parsed, studied) }
+    })
+      and any cli.read<Options>(_, _, _, _, _) returned given {
+        identical(starts, search.starting_attitudes(given.starts))
+      }
+  }
+
+  // Unless output is lost, it's the whole report on those studies, and the exit code agrees.
+  claim every study.study_all(studied, _) returned results {
+    if io.with_stdout failed {
+      result == 2
+    } else {
+      io.printed() == Report(studied, results).sections.join("\n").bytes
+        and result == if has_passing_design(studied, results) { 0 } else { 1 }
+    }
+  }
+
+  // A design that's too extreme to calculate with is an error, and so is a file that can't be used.
+  claim if study.study_all failed { result == 2 and io.printed() == [] }
+  claim if io.Reader.read_all failed or description.parse failed or io.reader_or_stdin failed {
+    result == 2
+  }
+
   options = cli.read<Options>("satpoint") catch e { return cli.report(e) }
   source = io.reader_or_stdin(options.file.path()).read_all() catch e { return complain("{e}") }
   satellite = description.parse(source) catch e { return complain("{options.file.text()}: {e}") }

@@ -11,6 +11,10 @@ spec fn has_stable(surveys: [Survey], beyond_degrees: F64) -> Bool {
   }
 }
 
+pub spec fn has_passing_design(satellite: Description, studies: [Study]) -> Bool {
+  any study in studies { always_aims_within(study, satellite.camera.max_error_deg) }
+}
+
 pub data Report { sections: List<Text>, has_recommendation: Bool }
 
 pub fn Report.text(self) -> Text { @sections.join("\n") }
@@ -19,8 +23,7 @@ pub fn Report.new(satellite: Description, studies: [Study]) -> Report {
   spec advised = advice.recommend(studies, satellite.camera)
   spec featured = studies[advised?.choice else advice.closest(studies, satellite.camera) else 0]
   spec count = featured.surveys.size
-  claim result.has_recommendation
-    == any study in studies { always_aims_within(study, satellite.camera.max_error_deg) }
+  claim result.has_recommendation == has_passing_design(satellite, studies)
 
   // It lists the balances of the design that's recommended, or else of the closest.
   claim result.sections.size == count + if studies.size > 1 { 4 } else { 3 }

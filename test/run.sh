@@ -52,6 +52,14 @@ for damping in 0 1e6; do
   expect_exit 0 dart.json
 done
 
+# A report that's lost is an error, and not a verdict.
+if [ -w /dev/full ]; then
+  code=0
+  "$PROGRAM" heavy.json > /dev/full 2> err || code=$?
+  [ "$code" = 2 ] || { echo "a full disk gave exit code $code"; exit 1; }
+  expect_text err 'the output is incomplete'
+fi
+
 expect_exit 2 missing.json
 expect_text err 'no such file or folder'
 
