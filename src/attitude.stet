@@ -14,6 +14,8 @@ pub fn Attitude.down(self) -> Vector { @rotation.inverse().rotate(z_axis) }
 
 // `turn` is an axis in the satellite's coordinates, times an angle in radians.
 pub fn Attitude.turned(self, turn: Vector) -> Attitude {
+  tested claim result.is_unit()
+
   rotation = @rotation.times(Quat.from_rotation_vector(turn)).normalize()
   Attitude { rotation: rotation else panic("a turn is finite") }
 }
@@ -37,6 +39,34 @@ const same_closeness = (0.01 / 2).to_radians().cos()
 
 // Attitudes within a hundredth of a degree count as the same rotation.
 pub fn Attitude.is_same(self, other: Attitude) -> Bool { @closeness(other) >= same_closeness }
+
+spec fn Attitude.is_unit(self) -> Bool {
+  [x, y, z, w] = @rotation.parts
+  x.abs() <= 2
+    and y.abs() <= 2
+    and z.abs() <= 2
+    and w.abs() <= 2
+    and (x * x + y * y + z * z + w * w - 1).abs() <= 1e-14
+}
+
+spec fn squared_gap(a: [F64; 4], b: [F64; 4], sign: F64) -> F64 {
+  (x, y, z, w) = (a[0] - sign * b[0], a[1] - sign * b[1], a[2] - sign * b[2], a[3] - sign * b[3])
+  x * x + y * y + z * z + w * w
+}
+
+// Unit quaternions of rotations that differ by an angle θ are 2 sin(θ / 4) apart, for one choice of
+// sign. The square of that is about 7.6e-9 at 0.00999°, and 7.63e-9 at 0.01001°.
+spec fn is_within(a: Attitude, b: Attitude, squared: F64) -> Bool {
+  squared_gap(a.rotation.parts, b.rotation.parts, 1) <= squared
+    or squared_gap(a.rotation.parts, b.rotation.parts, -1) <= squared
+}
+
+pub proof fn sameness_is_a_hundredth_of_a_degree(a: Attitude, b: Attitude) {
+  require a.is_unit(), b.is_unit()
+
+  claim if is_within(a, b, 7.6e-9) { a.is_same(b) }
+  claim if a.is_same(b) { is_within(a, b, 7.63e-9) }
+}
 
 pub proof fn sameness_is_mutual(a: Attitude, b: Attitude) { claim a.is_same(b) == b.is_same(a) }
 

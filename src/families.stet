@@ -45,6 +45,16 @@ pub spec fn is_one_family(model: Model, rests: [Rest], a: Rest, b: Rest) -> Bool
   }
 }
 
+pub proof fn families_ignore_order(model: Model, rests: [Rest], others: [Rest]) {
+  require is_permutation(rests, others)
+
+  claim every a in rests {
+    every b in rests {
+      if is_one_family(model, rests, a, b) { is_one_family(model, others, a, b) }
+    }
+  }
+}
+
 spec fn is_labeled_well(model: Model, rests: [Rest], labels: [Int]) -> Bool {
   labels.size <= rests.size and every i, label in labels {
     0 <= label <= i

@@ -2,8 +2,8 @@
 import math { tau }
 import parallel
 import extra/space { Quat }
-import ./attitude { Attitude }
-import ./families { is_one_family, thin_out }
+import ./attitude { Attitude, sameness_is_mutual }
+import ./families { families_ignore_order, is_one_family, thin_out }
 import ./geometry { Vector, yaw_pitch_roll }
 import ./settling { Rest, has_no_repeats, is_balanced, settle }
 import ./twist { Model }
@@ -114,6 +114,20 @@ fn distinct_rests(model: Model, starts: [Attitude]) -> List<Rest> {
   found
 }
 
+proof fn repeats_ignore_order(rests: [Rest], others: [Rest]) {
+  require is_permutation(rests, others), has_no_repeats(others)
+
+  claim has_no_repeats(rests)
+
+  prove every a in others {
+    every b in others {
+      a.attitude.is_same(b.attitude) == b.attitude.is_same(a.attitude)
+    }
+  } by {
+    sameness_is_mutual(a.attitude, b.attitude)
+  }
+}
+
 // Returns the balances that the starts lead to, with the one that aims the camera best first.
 pub fn find_rests(model: Model, camera: Vector, starts: [Attitude]) -> List<Rest> {
   claim has_no_repeats(result)
@@ -131,12 +145,8 @@ pub fn find_rests(model: Model, camera: Vector, starts: [Attitude]) -> List<Rest
 
   var found = distinct_rests(model, starts)
   found.sort_by(rest => rest.attitude.aim_error(camera))
-  prove every a in found {
-    every b in found {
-      if is_one_family(model, found, a, b) { is_one_family(model, distinct, a, b) }
-    }
-  }
-
+  proof repeats_ignore_order(found, distinct)
+  proof families_ignore_order(model, found, distinct)
   prove every j, later in found {
     every i in 0..j {
       not (found[i].attitude.aim_error(camera) > later.attitude.aim_error(camera))
