@@ -52,8 +52,51 @@ fn Motion.after(self, model: Model, slope: Matrix, time: F64, count: Size) -> Mo
   Motion { attitude, turning }
 }
 
+// Where a step ends if it's taken in four parts, and how far that is from taking it in two. The gap
+// measures the error, and a third of it cancels most of that. With one and two parts, the
+// correction would blow up under heavy damping.
+data Estimate { fine: Motion, turn: Vector, change: Vector }
+
+fn Motion.estimate(self, model: Model, slope: Matrix, time: F64) -> Estimate {
+  (coarse, fine) = (@after(model, slope, time, 2), @after(model, slope, time, 4))
+  Estimate {
+    fine,
+    turn: coarse.attitude.turn_to(fine.attitude),
+    change: fine.turning - coarse.turning,
+  }
+}
+
+fn Estimate.corrected(self) -> Motion {
+  Motion { attitude: @fine.attitude.turned(@turn / 3), turning: @fine.turning + @change / 3 }
+}
+
 fn nudged(balance: Attitude) -> Attitude {
   balance.turned((balance.ahead() + balance.right() + balance.down()) * (nudge / 3.0.sqrt()))
+}
+
+// The motion at the end of a step, the step's length, and the time that's then left to fly.
+spec data Stop { motion: Motion, step: F64, left: F64 }
+spec data Flight { stops: List<Stop> }
+
+// The flight starts at rest from the nudge, with 200 orbits to go. Each step starts where the last
+// one ended, has an estimated error of at most 0.0001°, and takes just its own length off the time.
+spec fn Flight.is_flown(self, model: Model, balance: Attitude) -> Bool {
+  @stops.size > 0
+    and identical(@stops[0].motion, Motion { attitude: nudged(balance), turning: origin })
+    and @stops[0].left == 200 * tau
+    and every i in 1..@stops.size {
+      (from, to) = (@stops[i - 1], @stops[i])
+      estimate = from.motion.estimate(model, model.slope(balance), to.step)
+      identical(to.motion, estimate.corrected())
+        and not (estimate.turn.length() / 1.0.to_radians() > 1e-4)
+        and identical(to.left, from.left - to.step)
+    }
+}
+
+spec fn Flight.strays(self, camera: Vector, balance: Attitude, degrees: F64) -> Bool {
+  any i in 1..@stops.size {
+    (@stops[i].motion.attitude.aim_error(camera) - balance.aim_error(camera)).abs() > degrees
+  }
 }
 
 // Says whether the camera error stays within `degrees` of the balance's for the whole flight.
@@ -65,22 +108,39 @@ pub fn stays_within(
   degrees: F64,
   limit: Size = most_steps,
 ) -> Bool? {
+  // It survives only by flying the whole time, and topples only by straying.
+  claim if result is some(survives) {
+    any flight: Flight {
+      flight.is_flown(model, balance)
+        and survives == not flight.strays(camera, balance, degrees)
+        and if survives { flight.stops[flight.stops.size - 1].left == 0 }
+    }
+  }
+
   (slope, aim_error) = (model.slope(balance), balance.aim_error(camera))
   var now = Motion { attitude: nudged(balance), turning: origin }
   var left = duration, step = first_step, fastest = nudge
+  spec var flown = Flight { stops: [Stop { motion: now, step: 0, left }] }
   for _ in 0..limit {
-    // The gap between two and four parts measures the error, and a third of it cancels most of
-    // that. With one and two parts, the correction would blow up under heavy damping.
-    (coarse, fine) = (now.after(model, slope, step, 2), now.after(model, slope, step, 4))
-    (turn, change) = (coarse.attitude.turn_to(fine.attitude), fine.turning - coarse.turning)
-    error = max(turn.length() / nudge, change.length() / fastest)
-    if error <= tolerance {
-      now = Motion { attitude: fine.attitude.turned(turn / 3), turning: fine.turning + change / 3 }
-      if (now.attitude.aim_error(camera) - aim_error).abs() > degrees { return false }
+    invariant flown.is_flown(model, balance) and not flown.strays(camera, balance, degrees)
+    invariant identical(flown.stops[flown.stops.size - 1].motion, now)
+    invariant identical(flown.stops[flown.stops.size - 1].left, left)
 
-      fastest = max(fastest, now.turning.length())
+    estimate = now.estimate(model, slope, step)
+    error = max(estimate.turn.length() / nudge, estimate.change.length() / fastest)
+    if error <= tolerance {
+      now = estimate.corrected()
       left -= step
+      spec flown = Flight { stops: flown.stops + [Stop { motion: now, step, left }] }
+      prove flown.is_flown(model, balance)
+      if (now.attitude.aim_error(camera) - aim_error).abs() > degrees {
+        prove flown.strays(camera, balance, degrees)
+        return false
+      }
+
+      prove not flown.strays(camera, balance, degrees)
       if left == 0 { return true }
+      fastest = max(fastest, now.turning.length())
     }
 
     step = min(left, step * (0.8 * (tolerance / error).cbrt()).clamp(0.2, 2))
