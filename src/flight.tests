@@ -57,7 +57,9 @@ fn stray(model: Model, balance: Attitude, orbits: F64) -> F64 {
 fn fly(model: Model, start: Attitude, orbits: F64, distance: fn(Attitude) -> F64) -> F64 {
   var state = State { parts: start.rotation.parts, spin: -start.right() }
   var time = 0.0, furthest = 0.0
-  step = 0.02
+
+  // In thick air, the wobble speeds up with the square root of the twist.
+  step = min(0.02, 0.25 / model.scale.sqrt())
   while time < orbits * tau {
     a = state.change(model, time)
     b = (state + a * (step / 2)).change(model, time + step / 2)
@@ -119,6 +121,12 @@ fn camera_stray(model: Model, camera: Vector, balance: Attitude) -> F64 {
   fly(model, start, 200, now => (now.aim_error(camera) - balance.aim_error(camera)).abs())
 }
 
+fn expect_same_stray(model: Model, camera: Vector, balance: Attitude) {
+  expected = camera_stray(model, camera, balance)
+  expect nudging.stays_within(model, camera, balance, expected * 1.01) == true
+  expect nudging.stays_within(model, camera, balance, expected * 0.99) == false
+}
+
 test "the program's flight strays as far as this one, to 1%" {
   set_time_limit(120s)
   lopsided: List<Block> = [
@@ -136,10 +144,14 @@ test "the program's flight strays as far as this one, to 1%" {
 
   model = Model(Body(parts), air(density, damping))
   balance = settle(model, facing(0, 0, 0))?.attitude else panic("it settles")
-  camera = each(z_axis, x_axis)
-  expected = camera_stray(model, camera, balance)
-  expect nudging.stays_within(model, camera, balance, expected * 1.01) == true
-  expect nudging.stays_within(model, camera, balance, expected * 0.99) == false
+  expect_same_stray(model, each(z_axis, x_axis), balance)
+}
+
+test "it does in thick air too, where a dart swings up to hundreds of times an orbit" {
+  set_time_limit(300s)
+  dart = Body([block([0.3, 0.1, 0.12], [0, 0, 0], 3), block([0, 0, 0], [0.1, 0, 0], 1)])
+  (density, damping) = each((1e-10, 0.0), (1e-9, 0.0), (1e-9, 1e-4), (1e-8, 1e-6), (1e-7, 0.0))
+  expect_same_stray(Model(dart, air(density, damping)), z_axis, facing(0, 0, 0))
 }
 
 // A box with an upright or a flat panel. Its left mirrors its right, as on most real satellites, so
@@ -190,6 +202,16 @@ test "just the balances that survive a 1° nudge are stable, and the best of the
   set_time_limit(120s)
   var rng = random.new(each(0..12))
   expect_flights_to_agree(random_finned_box(edit rng))
+}
+
+test "the same holds in thick air" {
+  set_time_limit(300s)
+  var rng = random.new(each(0..4))
+  satellite = random_finned_box(edit rng)
+  expect_flights_to_agree(description.Description {
+    ..satellite,
+    densities_kg_m3: [each(1e-10, 1e-9)],
+  })
 }
 
 const trim_example: [u8] = embed "../examples/trim.json"
