@@ -50,6 +50,22 @@ test "a design's body has every part in its place" {
   expect parse(full).camera.axis() == z_axis
 }
 
+test "a boom of length 0 leaves its tip mass at its root" {
+  found = parse(full).body(Design { boom_length: 0, trim_mass: 0.5 })
+  expect found.mass.is_near(4.85, 1e-12) and found.surfaces.size == 2
+  expect found.center_of_mass.z.is_near(-0.15 * 0.1 / 4.85, 1e-12)
+}
+
+test "the air and the damping are the file's, or else the usual ones" {
+  orbit = Orbit { radius: 6_778_137 }
+  expect parse(full).conditions(3)
+    == Conditions { orbit, density: 3, drag_coefficient: 2.2, damping: 0 }
+
+  given = parse(full.replace("400,", `400, "drag_coefficient": 2.5, "damping_n_m_s": 1e-5,`))
+  expect given.conditions(3)
+    == Conditions { orbit, density: 3, drag_coefficient: 2.5, damping: 1e-5 }
+}
+
 fn complaint(good: Str, bad: Str) -> Text {
   _ = parse(full.replace(good, bad)) catch e { return "{e}" }
   "accepted"

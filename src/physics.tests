@@ -172,8 +172,8 @@ test "each printed balance has no net twist, its own camera error, and no repeat
     expect rows[..index].all(earlier => degrees_apart(row.pose, earlier.pose) > 0.02)
   }
 
-  // The check is sharp enough to tell that they'd be wrong if they were 1° off.
+  // The check is sharp enough to notice 1° about the axis that holds a balance most firmly.
   for row in rows[..2] {
-    expect imbalance([box, panel], row.pose + vec3(0.0, 1.0, 0.0), density) > 1e-3
+    expect axes.any(axis => imbalance([box, panel], row.pose + axis, density) > 1e-3)
   }
 }

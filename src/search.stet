@@ -10,6 +10,8 @@ import ./twist { Model }
 
 // Returns the 24 attitudes that are square to the orbit, and then `count` more, spread evenly.
 pub fn starting_attitudes(count: Size) -> List<Attitude> {
+  claim result.size == 24 + count
+
   var starts = List<Attitude>()
   for (pitch, roll) in [(0.0, 0.0), (0, 180), (0, 90), (0, -90), (90, 0), (-90, 0)] {
     for yaw in [0.0, 180, 90, -90] {

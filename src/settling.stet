@@ -27,6 +27,8 @@ pub spec fn has_no_repeats(rests: [Rest]) -> Bool {
 }
 
 pub fn is_balanced(model: Model, attitude: Attitude) -> Bool {
+  claim if result { model.net_twist(attitude).length() <= 1e-8 * model.scale }
+
   model.net_twist(attitude).length() <= negligible * model.scale
 }
 

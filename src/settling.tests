@@ -1,6 +1,6 @@
 import vectors { vec3 }
 import ./body { Body }
-import ./geometry { x_axis, z_axis }
+import ./geometry { x_axis, y_axis, z_axis }
 import ./samples { air, block, facing, is_near }
 
 test "a box in a vacuum settles with its axes along the orbit's" {
@@ -31,4 +31,10 @@ test "a sail with a weight at its foot leans by the angle that's worked out by h
 test "an attitude a thousandth of a degree off a balance isn't one" {
   model = Model(Body([block([0.2, 0.1, 0.3], [0, 0, 0], 4)]), air(0))
   expect is_balanced(model, facing(0, 0, 0)) and not is_balanced(model, facing(0.001, 0, 0))
+}
+
+test "a balance is loose just if its weakest twist is under a hundred-millionth of the scale" {
+  model = Model(Body([block([0.2, 0.1, 0.3], [0, 0, 0], 4)]), air(0))
+  (weakest, expected) = each((0.9e-8, true), (1.1e-8, false))
+  expect is_loose(model, Matrix { x: x_axis, y: y_axis * weakest, z: z_axis }) == expected
 }

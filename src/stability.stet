@@ -29,6 +29,8 @@ const crease_clearance = 2e-5  // radians
 // So this returns the slope on each of eight sides. Each is measured at two distances and carried
 // back to the balance, since even a slight bias would look like a slowly growing wobble.
 fn slopes_around(model: Model, attitude: Attitude) -> List<Matrix> {
+  claim result.size == 8
+
   List.filled_by(8, side => {
     angle = tau * (F64(side) + 0.5) / 8
     aside = (attitude.right() * angle.cos() + attitude.down() * angle.sin()) * crease_clearance
@@ -66,7 +68,7 @@ fn rates(model: Model, attitude: Attitude, slope: Matrix, extra_damping: F64) ->
 fn is_growing(rate: Complex) -> Bool {
   claim if rate.re > 1e-6 and not rate.im.is_nan() { result }
   claim if rate.re > 1e-30 and rate.im == 0 { result }
-  claim if rate.re <= 0 { not result }
+  claim if rate.re <= 0 or (rate.re <= 1e-6 and 1e-3 <= rate.im.abs() <= 1e9) { not result }
 
   rate.re > min(slowest_growth, rate.abs() / 100)
 }

@@ -1,5 +1,5 @@
 import ./body { Block, Body }
-import ./samples { air, block, facing }
+import ./samples { air, block, facing, is_near_matrix }
 import ./settling { settle }
 
 fn verdict(blocks: [Block], density: F64, damping: F64 = 0) -> Stability {
@@ -61,4 +61,15 @@ test "thick air holds a dart that's heavy in front, though gravity would topple 
 test "a symmetric satellite that leans on a crease is stable without damping" {
   parts = [block([0.2, 0.1, 0.3], [0, 0, 0], 4), block([0.01, 0.01, 1], [0, 0, -0.65], 0.1)]
   expect verdict(parts, each(1e-18, 1e-17, 1e-16, 1e-15, 1e-14, 1e-13)) == :stable
+}
+
+// The fin and the box's sides are edge on, so drag has another slope in each of four quarters.
+test "each side of a crease is tested" {
+  parts = [block([0.2, 0.1, 0.3], [0, 0, 0], 4), block([0.3, 0, 0.2], [-0.3, 0.1, 0.2], 0.2)]
+  (model, level) = (Model(Body(parts), air(1e-12)), facing(0, 0, 0))
+  slopes = slopes_around(model, level)
+  for (yaw, pitch) in [(1.0, 1.0), (1, -1), (-1, 1), (-1, -1)] {
+    aside = model.slope(facing(yaw * 1e-3, pitch * 1e-3, 0))
+    expect slopes.count(slope => is_near_matrix(slope, aside, 1e-3)) == 2
+  }
 }

@@ -42,6 +42,17 @@ test "air on a sail above the center of mass lifts the nose" {
   expect is_near(found, y_axis * (force * 0.25), 1e-10)
 }
 
+test "drag grows with its coefficient, and damping is measured in N·m·s" {
+  sail = Body([block([0, 1, 2], [0, 0, 0], 1), block([0, 0, 0], [0, 0, 0.5], 1)])
+  usual = newton_meters(sail, air(1e-12), facing(0, 0, 0))
+  rough = newton_meters(sail, Conditions { ..air(1e-12), drag_coefficient: 4.4 }, facing(0, 0, 0))
+  expect is_near(rough, usual * 2, 1e-15)
+
+  // The moments add up to 0.5 kg·m², and a radian of the orbit takes 883.89 s.
+  cube = Body([block([1, 1, 1], [0, 0, 0], 1)])
+  expect Model(cube, air(0, 1e-3)).damping.is_near(1e-3 * 883.89 / 0.5, 1e-4)
+}
+
 test "the slope is how the net twist changes" {
   var rng = random.new(each(0..20))
   model = Model(Body(random_blocks(edit rng, 3)), air(1e-12))
