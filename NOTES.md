@@ -41,4 +41,5 @@
   those, the one whose stable balances aim best. Its upside-down balances are still reported.
 - A boom of length 0 leaves its tip mass at its root.
 - An unknown field in the file is an error. So is a design that's too extreme to calculate with,
-  such as one whose drag is 10¹² times gravity's twist, and then no design is reported.
+  such as one whose drag is 10¹² times gravity's twist, or one so long and thin that rounding would
+  swamp its drag. Then no design is reported.

@@ -54,13 +54,19 @@ pub fn Model.new(body: Body, conditions: Conditions) -> Model {
   // Half the density times the speed squared, over the rate squared.
   radius = conditions.orbit.radius
   pressure = conditions.density / 2 * radius * radius * conditions.drag_coefficient / unit
-  var scale = 1.0
+  var scale = 1.0, span = 0.0
   for block in body.surfaces {
     [a, b, c] = block.half_edges
-    scale += pressure * block.area() * (block.center.length() + (a + b + c).length())
+    reach = block.center.length() + (a + b + c).length()
+    scale += pressure * block.area() * reach
+    span = max(span, 2 * reach)
   }
 
   if not (scale < widest_ratio) { fail OutOfRange.drag }
+
+  // The rounding in an outline's moment grows with the cube of its span, however thin the parts
+  // are.
+  if not (pressure * span.powi(3) < widest_ratio * scale) { fail OutOfRange.inertia }
 
   damping = conditions.damping / conditions.orbit.rate() / unit
   if not (damping < widest_ratio) { fail OutOfRange.damping }

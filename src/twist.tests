@@ -72,3 +72,13 @@ test "numbers that can't be calculated with are refused" {
   size = each([1e200, 1.0, 1.0], [1e-200, 1e-200, 1e-200], [1.0, 1e-9, 1e-9])
   expect Model(Body([block(size, [0, 0, 0], 1)]), air(0)) fails OutOfRange.inertia
 }
+
+test "a speck on a hair-thin boom isn't too thin, even in thick air" {
+  parts = [
+    block([0.2, 0.1, 0.3], [0, 0, 0], 4),
+    block([1e-9, 1e-9, 100], [0, 0, -50], 0.1),
+    block([1e-9, 1e-9, 1e-9], [0, 0, -100], 1),
+  ]
+
+  expect Model(Body(parts), air(each(0.0, 1e-12, 1e-6))) succeeds
+}
