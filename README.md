@@ -75,21 +75,51 @@ left out.
 
 ## What's proved, and what's tested
 
-**Proved,** of the balances that were found and their stability verdicts:
-- A design is recommended only if it has a stable balance within the camera's limit at every
-  density, and no listed density is skipped.
-- If any design passes, one is recommended, and no other aims better at its own worst density.
-- The recommendation carries every stable upside-down balance of that design.
-- A balance that isn't upside down is called stable only if the calculated flight after its nudge
-  finished within 10°. One whose flight did, or that's upside down, keeps the verdict that small
-  disturbances gave it. That the calculation follows the real flight is only tested.
-- The search returns no two balances that its comparison calls the same rotation, and merging drops
-  only repeats. Reducing a family to one member drops no balance that stands alone.
+The proofs follow a run from the description that was read to the report and the exit code. They
+take the calculated twists, growth rates and steps of a flight as they come, so **the physics is only
+tested.** They cover runs that finish, and don't rule out a crash or a needless error.
 
-**Checked on every run:** the net twist of each listed balance is under 10⁻⁸ of the largest that the
-satellite could meet.
+**Proved:**
+- **Designs.** Every boom length is studied with every trim mass, at every listed density, and the
+  choice is made from just those studies. That the values are evenly spaced and rising is only
+  tested.
+- **The search.** Each balance that a start leads to is kept, or else one that's the same rotation,
+  and so is the kept one's rolled-over twin, if that balances. Each of those is in its design's list,
+  or else a member of its family that aims no worse. Two balances are one family only if a chain of
+  walks links them, and no member of a family is stable. That a walk stays within a family, and that
+  a family is listed just once, are only tested.
+- **Repeats.** No list has two balances that are the same rotation, and that means within 0.01°, give
+  or take 0.00002°. The angle holds for quaternions of length 1, and that they stay so is only tested.
+- **Verdicts.** Each balance's camera error is the one calculated for its own orientation. It isn't
+  called stable if a calculated disturbance grows on any of its eight sides. It keeps the verdict
+  that small disturbances gave it, unless it was stable, isn't upside down, and its flight strayed.
+- **The nudge.** A balance that isn't upside down is called stable only if its calculated flight
+  started at rest from the nudge, ran all 200 orbits, and was within 10° at the end of every step. It
+  topples only if a step ended further off.
+- **The choice.** A design is recommended only if it has a stable balance within the camera's limit
+  at every density. If any design passes, one is recommended, and no other aims better at its own
+  worst density. If none does, the one shown passes at the most densities, and of those, aims best.
+  The first design wins a tie.
+- **The report.** Its lists, its verdict and its warning are all of that one design. The lists have a
+  row for each balance, which says "stable" just if it is. The warning has a row for each stable
+  balance that's off target, and begins with "upside down" just if one of them is. The table of
+  designs has the right verdict and the right yes or no for each. The table's numbers, the reasons
+  for a refusal, the spelling of numbers and angles, and the layout of rows are only tested.
+- **The command.** It prints that whole report and nothing else, and exits with 0 if a design passes
+  and 1 if none does. A file that's refused, a design that can't be calculated, or a failed write
+  gives 2.
 
-**Only tested:** everything else. That includes the twists (against Newton's law and a grid of
-rays), the stability verdicts (against the textbook chart and simulated flights), the nudged flight
-(against a plainer method), the comparison of rotations, the camera's angle, that the search finds
-every balance, reading the file, and the printed report.
+**Checked on every run:** the calculated net twist of each listed balance is under 10⁻⁸ of a rough
+bound on the largest that the satellite could meet.
+
+**Only tested:** everything else, including these.
+
+| What | Against |
+|-|-|
+| The printed balances' twists and camera errors | Newton's law and thin sheets of air, with none of the program's physics |
+| Mass, inertia and outlines | Formulas, and a grid of rays |
+| The growth of small disturbances | The textbook chart, and simulated flights |
+| The nudged flight | A plainer method that uses the same twists. Drawn satellites' verdicts agree up to 1e-9 kg/m³, and one dart's stray agrees to 1% up to 1e-7 |
+| That the search finds every balance | Known answers, and a count that has to cancel |
+| The report's text | A plain model of the rules, and seven whole reports |
+| Reading the file, and giving up on a flight | Examples, and runs of the built program |
