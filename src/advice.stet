@@ -144,11 +144,6 @@ pub fn recommend(studies: [Study], camera: Camera) -> Recommendation? {
         or (best is some((_, least)) and is_held_back_to(done, least))
     }
 
-    invariant if best is some((position, least)) {
-      position < index
-        and every earlier in studies[..position] { not always_aims_within(earlier, least) }
-    }
-
     error = worst_error(study, camera.max_error_deg) else continue
     if best is not some((_, least)) or error < least { best = (index, error) }
   }

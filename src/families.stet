@@ -101,6 +101,7 @@ fn label_families(model: Model, rests: [Rest]) -> List<Int> {
 
   var labels = List<Int>()
   for index in 0..rests.size {
+    // Relabeling keeps this true, since every family in `joined` is linked through the new balance.
     invariant labels.size == index and is_labeled_well(model, rests, labels)
 
     // This balance may turn out to join several families that had seemed to be apart.

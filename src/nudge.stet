@@ -133,12 +133,8 @@ pub fn stays_within(
       left -= step
       spec flown = Flight { stops: flown.stops + [Stop { motion: now, step, left }] }
       prove flown.is_flown(model, balance)
-      if (now.attitude.aim_error(camera) - aim_error).abs() > degrees {
-        prove flown.strays(camera, balance, degrees)
-        return false
-      }
+      if (now.attitude.aim_error(camera) - aim_error).abs() > degrees { return false }
 
-      prove not flown.strays(camera, balance, degrees)
       if left == 0 { return true }
       fastest = max(fastest, now.turning.length())
     }

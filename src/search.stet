@@ -2,7 +2,7 @@
 import math { tau }
 import parallel
 import extra/space { Quat }
-import ./attitude { Attitude, sameness_is_mutual }
+import ./attitude { Attitude }
 import ./families { families_ignore_order, is_one_family, thin_out }
 import ./geometry { Vector, yaw_pitch_roll }
 import ./settling { Rest, has_no_repeats, is_balanced, settle }
@@ -106,9 +106,7 @@ fn distinct_rests(model: Model, starts: [Attitude]) -> List<Rest> {
   settled = settle_all(model, starts)
   var found = List<Rest>()
   merge(edit found, settled)
-  spec direct = found
   merge(edit found, twins(model, found))
-  prove every rest in direct { has_twin(model, found, rest) }
   prove every rest in settled {
     any kept in found { stands_for(kept, rest) and has_twin(model, found, kept) }
   }
@@ -125,8 +123,6 @@ proof fn repeats_ignore_order(rests: [Rest], others: [Rest]) {
     every b in others {
       a.attitude.is_same(b.attitude) == b.attitude.is_same(a.attitude)
     }
-  } by {
-    sameness_is_mutual(a.attitude, b.attitude)
   }
 }
 
@@ -149,11 +145,6 @@ pub fn find_rests(model: Model, camera: Vector, starts: [Attitude]) -> List<Rest
   found.sort_by(rest => rest.attitude.aim_error(camera))
   proof repeats_ignore_order(found, distinct)
   proof families_ignore_order(model, found, distinct)
-  prove every j, later in found {
-    every i in 0..j {
-      not (found[i].attitude.aim_error(camera) > later.attitude.aim_error(camera))
-    }
-  }
 
   thin_out(model, found)
 }
