@@ -102,9 +102,10 @@ tested.** They cover runs that finish, and don't rule out a crash or a needless 
   The first design wins a tie.
 - **The report.** Its lists, its verdict and its warning are all of that one design. The lists have a
   row for each balance, which says "stable" just if it is. The warning has a row for each stable
-  balance that's off target, and begins with "upside down" just if one of them is. The table of
-  designs has the right verdict and the right yes or no for each. The table's numbers, the reasons
-  for a refusal, the spelling of numbers and angles, and the layout of rows are only tested.
+  balance that's off target, and its first line says "upside down" just if one of them is. The table
+  of designs has the right verdict and the right yes or no for each. That table's numbers, the
+  overview's, the counts, the reasons for a refusal, the spelling of numbers and angles, and the
+  layout of rows are only tested.
 - **The command.** It prints that whole report and nothing else, and exits with 0 if a design passes
   and 1 if none does. A file that's refused, a design that can't be calculated, or a failed write
   gives 2.
