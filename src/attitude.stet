@@ -14,7 +14,7 @@ pub fn Attitude.down(self) -> Vector { @rotation.inverse().rotate(z_axis) }
 
 // `turn` is an axis in the satellite's coordinates, times an angle in radians.
 pub fn Attitude.turned(self, turn: Vector) -> Attitude {
-  tested claim result.is_unit()
+  tested claim if @is_unit() { result.is_unit() }
 
   rotation = @rotation.times(Quat.from_rotation_vector(turn)).normalize()
   Attitude { rotation: rotation else panic("a turn is finite") }

@@ -13,6 +13,13 @@ test "no attitude is far from a start" {
   }
 }
 
+test "every start is a quaternion of length 1" (count: u8) {
+  for start in starting_attitudes(Int(count) * 20) {
+    [x, y, z, w] = start.rotation.parts
+    expect (x * x + y * y + z * z + w * w).is_near(1, 1e-14)
+  }
+}
+
 test "a rotation is kept once, however it's written" {
   rests = [facing(10, 0, 0), facing(0, 0, 180), facing(370, 0, 0), facing(180, 180, 0)].map(
     attitude => Rest { attitude, is_loose: false }
