@@ -34,6 +34,9 @@ fn main() -> u8 {
       }
   }
 
+  // There's no verdict without a study.
+  claim if result != 2 { cli.read<Options> failed or study.study_all returned _ }
+
   // Unless output is lost, it's the whole report on those studies, and the exit code agrees.
   claim every study.study_all(studied, _) returned results {
     if io.with_stdout failed {
