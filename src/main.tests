@@ -120,19 +120,8 @@ test "a balance that a 1° nudge topples isn't stable, and isn't recommended" wi
   })
 }
 
-// Its inertia and its drag are in range, but its outline is all rounding, or else overflows.
-const vast = """
-  \{
-    "altitude_km": 400, "densities_kg_m3": [1e-13],
-    "camera": \{"direction": [0, 0, 1], "max_error_deg": 10},
-    "boxes": [
-      \{"size_m": [0.15, 1e150, 0.34], "yaw_pitch_roll_deg": [0, 0, 66], "mass_kg": 2},
-      \{"size_m": [0.25, 0.2, 0.1], "center_m": [0, 0, -1e150], "mass_kg": 30}
-    ]
-  }
-  """
-
 test "a mistake gets one line and exit code 2" with scenarios {
+  set_time_limit(120s)
   with_tool(() => {
     expect run_command("x")
       == CommandResult { exit_code: 2, stderr: "satpoint: \"x\": no such file or folder\n" }
@@ -146,12 +135,29 @@ test "a mistake gets one line and exit code 2" with scenarios {
       stderr: "satpoint: the drag is too strong to calculate with. Check the units.\n",
     }
 
+    expect run_command(each("", "- --starts -1")).exit_code == 2
+  })
+}
+
+// Its inertia and its drag are in range, but its outline is all rounding, or else overflows.
+const vast = """
+  \{
+    "altitude_km": 400, "densities_kg_m3": [1e-13],
+    "camera": \{"direction": [0, 0, 1], "max_error_deg": 10},
+    "boxes": [
+      \{"size_m": [0.15, 1e150, 0.34], "yaw_pitch_roll_deg": [0, 0, 66], "mass_kg": 2},
+      \{"size_m": [0.25, 0.2, 0.1], "center_m": [0, 0, -1e150], "mass_kg": 30}
+    ]
+  }
+  """
+
+test "a satellite that's too long and thin is an error" with scenarios {
+  set_time_limit(120s)
+  with_tool(() => {
     expect run(vast.replace("1e150", each("1e150", "1e99", "1e60"))) == CommandResult {
       exit_code: 2,
       stderr: "satpoint: the satellite is too large, too small or too thin to calculate with. "
         + "Check the units.\n",
     }
-
-    expect run_command(each("", "- --starts -1")).exit_code == 2
   })
 }
