@@ -161,3 +161,23 @@ test "a satellite that's too long and thin is an error" with scenarios {
     }
   })
 }
+
+// With no damping, air pumps up every wobble of this lopsided satellite, whatever its boom. In a
+// vacuum, it's 82° off with no boom, and 1.22° off with one of 0.5 m.
+test "the closest design aims best, even if no design is stable at one density" with scenarios {
+  set_time_limit(120s)
+  lopsided = boom_example
+    .replace(`"damping_n_m_s": 1e-5,`, "")
+    .replace("2e-14, 1e-13, 5e-13", "0, 5e-13")
+    .replace(`[0, 0, 1], "max_error_deg": 10`, `[0.1, 0, 1], "max_error_deg": 1`)
+    .replace("0.06, 0, 0.05", "0.06, 0.01, 0.05")
+    .replace(`"to": 4, "count": 9`, `"to": 1, "count": 3`)
+
+  with_tool(() => {
+    result = run(lopsided)
+    expect result.exit_code == 1 and result.stdout.contains("""
+      The closest is a boom of 0.5 m.
+        At 0 kg/m³, the best stable balance is 1.22° off.
+      """)
+  })
+}
