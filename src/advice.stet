@@ -152,17 +152,28 @@ pub fn recommend(studies: [Study], camera: Camera) -> Recommendation? {
   Recommendation { choice, worst_error: least, traps: traps(studies[choice], camera) }
 }
 
-spec fn densities_failed(study: Study, camera: Camera) -> Int {
-  study.surveys.count(survey => not can_aim_within(survey, camera.max_error_deg))
+spec fn densities_failed(study: Study, degrees: F64) -> Int {
+  study.surveys.count(survey => not can_aim_within(survey, degrees))
 }
 
-// Between designs that fail as often, the worst density decides. Every error is within 180°.
+// At some density, the best stable balance is more than `degrees` off.
+spec fn misses_by_over(study: Study, degrees: F64) -> Bool {
+  any survey in study.surveys {
+    best_aim(survey, 180) is some(best) and best.aim_error > degrees
+  }
+}
+
+// Every error is within 180°, so a density fails that limit only by having no stable balance.
 spec fn is_as_close(study: Study, other: Study, camera: Camera) -> Bool {
-  lead = densities_failed(other, camera) - densities_failed(study, camera)
-  if lead == 0 and always_aims_within(other, 180) {
-    worst_error(study, 180) is some(worst) and is_held_back_to(other, worst)
+  limit = camera.max_error_deg
+  if densities_failed(study, limit) != densities_failed(other, limit) {
+    densities_failed(study, limit) < densities_failed(other, limit)
+  } else if densities_failed(study, 180) != densities_failed(other, 180) {
+    densities_failed(study, 180) < densities_failed(other, 180)
   } else {
-    lead >= 0
+    every degrees: F64 {
+      if misses_by_over(study, degrees) { misses_by_over(other, degrees) }
+    }
   }
 }
 

@@ -68,6 +68,16 @@ fn best(found: [Found]) -> Int {
 
 fn worst(tried: Tried) -> Int { max(best(tried[0]), best(tried[1])) }
 
+// The least is shown: by the densities that fail, by those with nothing stable, and then by aim.
+fn rank(tried: Tried) -> (Int, Int, Int) {
+  aims = tried.map(found => best(found))
+  (
+    aims.count(aim => aim > 10),
+    aims.count(aim => aim == no_aim),
+    aims.filter(aim => aim != no_aim).max() else 0,
+  )
+}
+
 fn flips(found: Found) -> Bool { found.kind.is_steady and found.aim is :flipped }
 
 // Returns the table's rows for the balances that `keep` accepts, with single spaces.
@@ -94,7 +104,7 @@ fn paragraph(text: Str, title: Str) -> List<Text> {
 fn expect_true_report(designs: [Tried]) {
   report = report_on(designs)
   text = report.text()
-  ranks = designs.map(tried => (tried.count(found => best(found) > 10), worst(tried)))
+  ranks = designs.map(rank)
   winner = ranks.find(ranks.sorted()[0]) else panic("it's one of them")
   (shown, passes) = (designs[winner], worst(designs[winner]) <= 10)
   name = "a boom of {winner} m and a trim of 0.5 kg"
@@ -155,5 +165,12 @@ test "the report says what the rules give, whatever was found" (designs: Designs
 test "the report is true of every pair of designs that have one stable balance at each density" {
   expect_true_report(List.filled_by(2, _ => {
     [[Found { aim: each(Aim.all), kind: :stable }], [Found { aim: each(Aim.all), kind: :fragile }]]
+  }))
+}
+
+test "it's true of every pair of designs that have nothing stable at one density" {
+  expect_true_report(List.filled_by(2, _ => {
+    held: List<Found> = [Found { aim: each(Aim.all), kind: each(Kind.stable, Kind.drifts) }]
+    if each(false, true) { [held, []] } else { [[], held] }
   }))
 }
