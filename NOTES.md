@@ -37,8 +37,9 @@
 - A balance drifts if its weakest restoring twist is under 10⁻⁸ of the largest possible twist.
 - Damping is the same about every axis, and acts on turning relative to the orbit, so it moves no
   balance.
-- If nothing is recommended, the report shows the design that passes at the most densities, and of
-  those, the one whose stable balances aim best. Its upside-down balances are still reported.
+- If nothing is recommended, the report shows the design that passes at the most densities. Of
+  those, it's the one with a stable balance at the most densities, and then the one that aims best
+  at the worst of them. Its upside-down balances are still reported.
 - A boom of length 0 leaves its tip mass at its root.
 - An unknown field in the file is an error. So is a design that's too extreme to calculate with,
   such as one whose drag is 10¹² times gravity's twist, or one so long and thin that rounding would

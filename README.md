@@ -98,8 +98,8 @@ tested.** They cover runs that finish, and don't rule out a crash or a needless 
   topples only if a step ended further off.
 - **The choice.** A design is recommended only if it has a stable balance within the camera's limit
   at every density. If any design passes, one is recommended, and no other aims better at its own
-  worst density. If none does, the one shown passes at the most densities, and of those, aims best.
-  The first design wins a tie.
+  worst density. If none does, the one shown passes at the most densities, then is stable at the
+  most, and then aims best at the worst of those. The first design wins a tie.
 - **The report.** Its lists, its verdict and its warning are all of that one design. The lists have a
   row for each balance, which says "stable" just if it is. The warning has a row for each stable
   balance that's off target, and its first line says "upside down" just if one of them is. The table

@@ -177,8 +177,8 @@ spec fn is_as_close(study: Study, other: Study, camera: Camera) -> Bool {
   }
 }
 
-// When no design passes, returns the one that passes at the most densities, and of those, the one
-// whose stable balances aim best.
+// When no design passes, returns the one that passes at the most densities. Of those, it's the one
+// that's stable at the most, and then the one whose stable balances aim best.
 pub fn closest(studies: [Study], camera: Camera) -> Size? {
   claim (result is none) == studies.is_empty()
   claim if result is some(position) {
@@ -194,7 +194,16 @@ pub fn closest(studies: [Study], camera: Camera) -> Size? {
   studies.find_min_by(
     study => (
       study.surveys.count(survey => best_aim(survey, camera.max_error_deg) is none),
-      worst_error(study, 180) else F64.infinity(),
+      study.surveys.count(survey => best_aim(survey, 180) is none),
+      worst_stable_error(study),
     )
   )
+}
+
+// Like `worst_error`, but it passes over the densities that have no stable balance.
+fn worst_stable_error(study: Study) -> F64 {
+  claim not result.is_nan()
+  claim every degrees: F64 { misses_by_over(study, degrees) == (result > degrees) }
+
+  study.surveys.filter_map(survey => best_aim(survey, 180)?.aim_error).max() else -F64.infinity()
 }
