@@ -181,3 +181,23 @@ test "the closest design aims best, even if no design is stable at one density" 
       """)
   })
 }
+
+// The sail keeps it nose first, and gravity keeps the longer side of its bus upright.
+const drag_sail = """
+  \{
+    "altitude_km": 200, "densities_kg_m3": [1e-9], "damping_n_m_s": 1e-2,
+    "camera": \{"direction": [0, 0, 1], "max_error_deg": 5},
+    "boxes": [\{"size_m": [0.34, 0.1, 0.105], "mass_kg": 4}],
+    "panels": [\{"size_m": [0, 3, 3], "center_m": [-0.5, 0, 0], "mass_kg": 0.3}]
+  }
+  """
+
+test "strong drag doesn't hide gravity's hold on the roll" with scenarios {
+  set_time_limit(120s)
+  with_tool(() => {
+    result = run(drag_sail)
+    expect result.exit_code == 0
+    expect result.stdout.contains("1e-09         0.00°  0.00°  0.00°  0.00°    +z     +x  stable\n")
+    expect result.stdout.contains("Warning: it could also settle upside down")
+  })
+}
