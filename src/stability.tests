@@ -1,5 +1,9 @@
+import random
+import vectors { vec3 }
 import ./body { Block, Body }
-import ./samples { air, block, facing, is_near_matrix }
+import ./geometry { origin, x_axis, z_axis }
+import ./samples { air, block, facing, is_near_matrix, random_rotation, uniform }
+import ./search { find_rests, starting_attitudes }
 import ./settling { settle }
 
 fn verdict(blocks: [Block], density: F64, damping: F64 = 0) -> Stability {
@@ -71,5 +75,38 @@ test "each side of a crease is tested" {
   for (yaw, pitch) in [(1.0, 1.0), (1, -1), (-1, 1), (-1, -1)] {
     aside = model.slope(facing(yaw * 1e-3, pitch * 1e-3, 0))
     expect slopes.count(slope => is_near_matrix(slope, aside, 1e-3)) == 2
+  }
+}
+
+// Air points a dart along its path, nose or tail first, and has no say in its roll. Gravity rolls
+// it until its height is upright or level, or leaves it free if it's square.
+test "a dart has the same balances and verdicts however thick the air is" {
+  set_time_limit(120s)
+  var rng = random.new(each(0..6))
+  (density, is_square) = (each(1e-9, 1e-8, 1e-7, 1e-6, 1e-5), each(false, true))
+  turn = if rng.chance(0.3) { facing(0, 0, 0).rotation } else { random_rotation(edit rng) }
+  height = if is_square { 0.1 } else { 0.1 + 10.0.pow(uniform(edit rng, -4, -1.5)) }
+  dart = [
+    Block(vec3(uniform(edit rng, 0.2, 0.4), 0.1, height), origin, turn, 3),
+    Block(origin, turn.rotate(x_axis * 0.1), turn, 1),
+  ]
+
+  model = Model(Body(dart), air(density, 1e-5))
+  rests = find_rests(model, turn.rotate(z_axis), starting_attitudes(100))
+  expect rests.size == if is_square { 2 } else { 8 }
+  for rest in rests {
+    forward = rest.attitude.ahead().dot(turn.rotate(x_axis))
+    upright = rest.attitude.down().dot(turn.rotate(z_axis)).abs()
+    expect forward.abs().is_near(1, 1e-9) and rest.is_loose == is_square
+    expect is_square or upright.is_near(1, 1e-6) or upright.is_near(0, 1e-6)
+
+    found = assess(model, rest)
+    if forward > 0 and is_square {
+      expect found == :drifts
+    } else if forward > 0 and upright > 0.5 {
+      expect found == :stable
+    } else {
+      expect found is :grows(_)
+    }
   }
 }
