@@ -34,7 +34,8 @@
   as growing. A steady fall counts however slow it is.
 - Where a face is edge on to the air, drag differs on either side. The balance is tested on eight
   sides, and is stable only if it's stable on all of them.
-- A balance drifts if its weakest restoring twist is under 10⁻⁸ of the largest possible twist.
+- A balance drifts if its weakest restoring twist is under 10⁻⁸ of the largest possible twist. Drag
+  has none about the direction of flight, so there it's gravity's, or 10⁻⁵ of drag's if that's more.
 - Damping is the same about every axis, and acts on turning relative to the orbit, so it moves no
   balance.
 - If nothing is recommended, the report shows the design that passes at the most densities. Of

@@ -111,7 +111,8 @@ tested.** They cover runs that finish, and don't rule out a crash or a needless 
   gives 2.
 
 **Checked on every run:** the calculated net twist of each listed balance is under 10⁻⁸ of a rough
-bound on the largest that the satellite could meet.
+bound on the largest that the satellite could meet. Drag has no twist about the direction of flight,
+so that part is held to a tighter bound.
 
 **Only tested:** everything else, including these.
 

@@ -72,3 +72,12 @@ test "a balance that joins two families makes them one" {
   expect thin_out(model, rests[..2]) == rests[..2]
   expect thin_out(model, rests) == [rests[0]]
 }
+
+// Some of its starts settle within a millionth of a radian of a crease.
+test "a square box with a weight on its axis has only families, however it leans" {
+  set_time_limit(120s)
+  parts = [block([0.1, 0.1, 0.34], [0, 0, 0], 3), block([0.05, 0.05, 0.05], [0, 0, 0.1], 1)]
+  model = Model(Body(parts), air(each(2e-13, 1e-12)))
+  rests = find_rests(model, z_axis, starting_attitudes(1000))
+  expect rests.size == 6 and rests.all(rest => rest.is_loose)
+}

@@ -1,11 +1,11 @@
 // Newton's method, from one starting attitude to a balance.
 import vectors { vec3 }
 import ./attitude { Attitude }
-import ./geometry { Matrix, origin }
+import ./geometry { Matrix, Vector, origin }
 import ./singular { Decomposition }
 import ./twist { Model }
 
-// As shares of the model's scale: a twist that's too weak to count, and one that's only rounding.
+// As shares of the largest twist: one that's too weak to count, and one that's only rounding.
 const negligible = 1e-8
 const rounding = 1e-13
 
@@ -28,25 +28,49 @@ pub spec fn has_no_repeats(rests: [Rest]) -> Bool {
 
 pub fn is_balanced(model: Model, attitude: Attitude) -> Bool {
   claim if result { model.net_twist(attitude).length() <= 1e-8 * model.scale }
+  claim if result {
+    model.relative(attitude, model.net_twist(attitude)).length() <= 1e-8
+  }
 
-  model.net_twist(attitude).length() <= negligible * model.scale
+  twist = model.net_twist(attitude)
+  twist.length() <= negligible * model.scale
+    and model.relative(attitude, twist).length() <= negligible
 }
 
-pub fn is_loose(model: Model, slope: Matrix) -> Bool {
-  Decomposition(slope).smallest_value() <= negligible * model.scale
+// `scale` is the largest twist, which is 1 for a relative slope.
+pub fn is_loose(slope: Matrix, scale: F64 = 1) -> Bool {
+  Decomposition(slope).smallest_value() <= negligible * scale
 }
 
-// Returns none if it doesn't arrive. A step is taken even if it makes the twist larger, because
-// insisting on progress would trap many starts where the twist is small but never zero.
+// Returns none if it doesn't arrive.
 pub fn settle(model: Model, start: Attitude) -> Rest? {
   claim if result is some(rest) { is_balanced(model, rest.attitude) }
 
+  var rest = try newton(start, model.scale, (attitude, aside) => {
+    (model.net_twist(attitude), model.slope(attitude, aside))
+  })
+
+  // Beside strong drag, gravity's hold on the roll looks like none, so that's weighed by itself.
+  if rest.is_loose {
+    rest = try newton(rest.attitude, 1, (attitude, aside) => {
+      twist = model.relative(attitude, model.net_twist(attitude))
+      (twist, model.relative_slope(attitude, model.slope(attitude, aside)))
+    })
+  }
+
+  if is_balanced(model, rest.attitude) { rest } else { none }
+}
+
+// Returns where the steps die away. `measure` gives the twist and its slope, and `scale` is the
+// largest that it could be. A step is taken even if it makes the twist larger, because insisting on
+// progress would trap many starts where the twist is small but never zero.
+fn newton(start: Attitude, scale: F64, measure: fn(Attitude, Vector) -> (Vector, Matrix)) -> Rest? {
   var attitude = start
   for step in 0..most_steps {
     // Right on a crease, the slope is a blend of both sides' that can lead away again. So if it's
     // slow to arrive, the slope is measured just to one side.
-    slope = model.slope(attitude, if step < most_steps / 2 { origin } else { sidestep })
-    parts = Decomposition(slope).solve(-model.net_twist(attitude), negligible * model.scale)
+    (twist, slope) = measure(attitude, if step < most_steps / 2 { origin } else { sidestep })
+    parts = Decomposition(slope).solve(-twist, negligible * scale)
 
     // Each part is shortened by itself. In thick air the roll is held far more weakly than the
     // heading, and a wild step in roll would otherwise shrink the heading's step to nothing.
@@ -57,9 +81,8 @@ pub fn settle(model: Model, start: Attitude) -> Rest? {
 
     attitude = attitude.turned(turn)
 
-    if turn.length() <= shortest_turn or slope.apply(turn).length() <= rounding * model.scale {
-      if not is_balanced(model, attitude) { return none }
-      return Rest { attitude, is_loose: is_loose(model, slope) }
+    if turn.length() <= shortest_turn or slope.apply(turn).length() <= rounding * scale {
+      return Rest { attitude, is_loose: is_loose(slope, scale) }
     }
   }
 

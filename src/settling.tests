@@ -34,7 +34,6 @@ test "an attitude a thousandth of a degree off a balance isn't one" {
 }
 
 test "a balance is loose just if its weakest twist is under a hundred-millionth of the scale" {
-  model = Model(Body([block([0.2, 0.1, 0.3], [0, 0, 0], 4)]), air(0))
   (weakest, expected) = each((0.9e-8, true), (1.1e-8, false))
-  expect is_loose(model, Matrix { x: x_axis, y: y_axis * weakest, z: z_axis }) == expected
+  expect is_loose(Matrix { x: x_axis, y: y_axis * weakest, z: z_axis }) == expected
 }

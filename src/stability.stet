@@ -82,13 +82,14 @@ pub fn assess(model: Model, rest: Rest) -> Stability {
   // The harm: it's called stable, though a disturbance to one side grows or meets no twist.
   claim if result is :stable | :fragile {
     every slope in slopes_around(model, rest.attitude) {
-      not is_loose(model, slope)
+      not is_loose(model.relative_slope(rest.attitude, slope))
         and (every rate in rates(model, rest.attitude, slope, 0) { not is_growing(rate) })
     }
   }
 
   slopes = slopes_around(model, rest.attitude)
-  is_free = rest.is_loose or slopes.any(slope => is_loose(model, slope))
+  is_free =
+    rest.is_loose or slopes.any(slope => is_loose(model.relative_slope(rest.attitude, slope)))
   growing = slopes
     .flat_map(slope => rates(model, rest.attitude, slope, 0))
     .filter(rate => if is_free { rate.re > slowest_loose_growth } else { is_growing(rate) })

@@ -117,3 +117,14 @@ fn Model.inertia_slope(self, axis: Vector, turn: Vector) -> Vector {
   swing = axis.cross(turn)
   swing.cross(@inertia.apply(axis)) + axis.cross(@inertia.apply(swing))
 }
+
+// Returns a twist as a share of the largest that it could be. Drag has none about the direction of
+// flight, so there that's gravity's, until drag is so strong that the errors in measuring it show.
+pub fn Model.relative(self, attitude: Attitude, twist: Vector) -> Vector {
+  roll = attitude.ahead() * attitude.ahead().dot(twist)
+  roll / max(1, @scale / 1e5) + (twist - roll) / @scale
+}
+
+pub fn Model.relative_slope(self, attitude: Attitude, slope: Matrix) -> Matrix {
+  matrix_of(turn => @relative(attitude, slope.apply(turn)))
+}
