@@ -1,4 +1,6 @@
+import ./geometry { x_axis }
 import ./samples { block, is_near, is_near_matrix }
+import ./silhouette { Silhouette }
 
 const full = """
   \{
@@ -48,6 +50,17 @@ test "a design's body has every part in its place" {
   expect is_near(found.center_of_mass, expected.center_of_mass, 1e-12)
   expect is_near_matrix(found.inertia, expected.inertia, 1e-12)
   expect parse(full).camera.axis() == z_axis
+}
+
+// Returns the area that the rod shows to air that comes along `view`.
+fn rod_area(direction: Triple, view: Vector) -> F64 {
+  boom = parse(full).boom else panic("it has one")
+  Silhouette(Boom { ..boom, direction }.blocks(2)[..1], view).area
+}
+
+test "a boom that's a tenth of a degree off -z catches as much air as one that's on it" {
+  expect rod_area([0, 0, -1], x_axis).is_near(0.04, 1e-9)
+  expect rod_area([0.002, 0.001, -1], x_axis).is_near(0.04, 1e-5)
 }
 
 test "a boom of length 0 leaves its tip mass at its root" {
