@@ -1,5 +1,7 @@
+import random
 import ./geometry { x_axis }
-import ./samples { block, is_near, is_near_matrix }
+import ./samples { block, is_near, is_near_matrix, random_rotation, random_vector }
+import ./search { starting_attitudes }
 import ./silhouette { Silhouette }
 
 const full = """
@@ -61,6 +63,15 @@ fn rod_area(direction: Triple, view: Vector) -> F64 {
 test "a boom that's a tenth of a degree off -z catches as much air as one that's on it" {
   expect rod_area([0, 0, -1], x_axis).is_near(0.04, 1e-9)
   expect rod_area([0.002, 0.001, -1], x_axis).is_near(0.04, 1e-5)
+}
+
+test "a boom catches the same air however the satellite's axes are named" {
+  var rng = random.new(each(0..20))
+  (given, view) = (random_vector(edit rng, -1, 1), random_rotation(edit rng).rotate(x_axis))
+  renamed = each(starting_attitudes(0)).rotation
+  turned = renamed.rotate(given)
+  expect rod_area([turned.x, turned.y, turned.z], renamed.rotate(view))
+    .is_near(rod_area([given.x, given.y, given.z], view), 1e-9)
 }
 
 test "a boom of length 0 leaves its tip mass at its root" {
