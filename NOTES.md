@@ -41,6 +41,8 @@
 - If nothing is recommended, the report shows the design that passes at the most densities. Of
   those, it's the one with a stable balance at the most densities, and then the one that aims best
   at the worst of them. Its upside-down balances are still reported.
+- A boom along one of the satellite's axes has its sides square to the other two. Any other boom is
+  tilted from the nearest axis, by the shortest turn.
 - A boom of length 0 leaves its tip mass at its root.
 - An unknown field in the file is an error. So is a design that's too extreme to calculate with,
   such as one whose drag is 10¹² times gravity's twist, or one so long and thin that rounding would

@@ -3,7 +3,7 @@ import json { Json }
 import vectors { vec3 }
 import extra/space { Quat }
 import ./body { Block, Body }
-import ./geometry { Vector, origin, yaw_pitch_roll, z_axis }
+import ./geometry { Rotation, Vector, origin, x_axis, y_axis, yaw_pitch_roll, z_axis }
 import ./twist { Conditions, Orbit }
 
 type Positive = F64 where it > 0, "must be more than 0"
@@ -124,13 +124,22 @@ fn point_mass(position: Vector, mass: F64) -> Block {
   Block { center: position, half_edges: [origin; 3], mass }
 }
 
+// Takes z to `axis` by way of the nearest of the satellite's axes, so that a rod's sides stay as
+// square to those as they can. The shortest turn would spin a rod that points nearly along -z.
+fn turn_onto(axis: Vector) -> Rotation {
+  index = axis.dominant_axis()
+  nearest = [x_axis, y_axis, z_axis][index] * axis.component(index).sign()
+  square = Quat.rotation_between(z_axis, nearest) else panic("both are unit vectors")
+  lean = Quat.rotation_between(nearest, axis) else panic("both are unit vectors")
+  lean.times(square)
+}
+
 fn Boom.blocks(self, length: F64) -> List<Block> {
   (root, axis) = (vector(@root_m), unit_vector(@direction))
-  turn = Quat.rotation_between(z_axis, axis) else panic("both are unit vectors")
   rod = Block(
     vec3(@width_m, @width_m, length),
     root + axis * (length / 2),
-    turn,
+    turn_onto(axis),
     @kg_per_m * length,
   )
   tip = point_mass(root + axis * length, @tip_mass_kg)

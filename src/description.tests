@@ -1,5 +1,4 @@
 import random
-import ./geometry { x_axis }
 import ./samples { block, is_near, is_near_matrix, random_rotation, random_vector }
 import ./search { starting_attitudes }
 import ./silhouette { Silhouette }
