@@ -3,7 +3,24 @@
 ## Open questions about the spec
 - **What if a nudged flight can't be finished?** The work grows with the number of swings, and a run
   mustn't hang. So after 20 million steps, or some 600,000 swings, the design is too extreme to
-  calculate with. That's an error, because either verdict would be a guess.
+  calculate with. That's an error, because either verdict would be a guess. It ends the whole run,
+  even if another design passes. The alternative is to skip just that design, and say so.
+- **Is one nudge enough?** Of 145 stable balances of drawn boxes with a fin, 4 toppled after a 1°
+  nudge about one of three other axes, and 3 of those turned over. Nudging about more axes would
+  catch them, but takes as many more flights, and changes the rule that the owner gave.
+- **Should the search try harder by default?** Of some 250 drawn satellites, 4 had stable balances
+  that 1,024 starts missed, in their own axes or in turned ones, all in air of 5e-11 kg/m³ or more.
+  One lost its only warning of settling upside down. 10,000 starts found them, in up to ten times as
+  long.
+- **How faint a hold should count?** The rule of 10⁻⁸ below draws the line, and near it the answer is
+  ragged. A cube with a boom and a box at its tip is recommended on the hold of the boom's shadow
+  alone, and lists some twenty families, more with more starts, and slowly. A higher line would call
+  it drifting, but might do the same to the square satellite in cases/square-boom.json.
+- **Should air too thick to orbit in be refused?** If drag is some 10⁷ times gravity's twist but
+  cancels out, as on a plain box at 1e-6 kg/m³, gravity's hold on pitch and yaw falls under that line.
+  A stable design is then said to drift, and the run can take minutes. The spec gives no limit.
+- **Should `--starts` and a sweep's `count` have limits?** The spec gives none, so a huge one runs
+  until memory or patience runs out.
 
 ## Rules that must always hold
 1. In every listed balance, gravity, drag and the orbit's turning really leave no net twist.

@@ -11,7 +11,8 @@ length or trim mass that aims the camera best.
 
 The report lists the chosen design's balances at each density, compares all the designs, and ends
 with the verdict and any stable balances that are upside down or off target. The exit code is 0 if a
-design is recommended, 1 if none is, and 2 for an error. A file name of `-` reads standard input.
+design is recommended, 1 if none is, and 2 for an error. A closed pipe ends it with 141, and running
+out of memory with 102. A file name of `-` reads standard input.
 
 ## Describing a satellite
 
@@ -61,9 +62,10 @@ balances aren't nudged, so that no warning is lost.
 That's only one trial: **a larger nudge, another axis or a longer flight may still topple a stable
 balance.** A few flights are chaotic, and then a tiny change in the numbers can change the verdict.
 
-The search starts from 1,024 orientations. It can miss a balance that few of them lead to, mostly in
-thick air, so confirm a final design with a larger `--starts`. The examples take about a second on
-four cores, and one design of 100 parts at three densities can take a minute.
+The search starts from 1,024 orientations. It can miss a balance that few of them lead to, even a
+stable one that's upside down. That's mostly in thick air, so confirm a final design with a larger
+`--starts`. The examples take about a second on four cores, and one design of 100 parts at three
+densities can take a minute.
 
 A flight takes longer the faster the satellite wobbles, and the more parts it has. With little
 damping, a few parts take some seconds at 1e-7 kg/m³, and up to a minute or two in thicker air. A
@@ -108,7 +110,7 @@ tested.** They cover runs that finish, and don't rule out a crash or a needless 
   layout of rows are only tested.
 - **The command.** It prints that whole report and nothing else, and exits with 0 if a design passes
   and 1 if none does. A file that's refused, a design that can't be calculated, or a failed write
-  gives 2.
+  gives 2, unless a closed pipe ends the run first.
 
 **Checked on every run:** the calculated net twist of each listed balance is under 10⁻⁸ of a rough
 bound on the largest that the satellite could meet. Drag has no twist about the direction of flight,
