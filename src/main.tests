@@ -130,7 +130,8 @@ test "a mistake gets one line and exit code 2" with scenarios {
       stderr: "satpoint: -: \"boxes[0].size_m\": needs three sides of more than 0\n",
     }
 
-    expect run(trim_example.replace("1e-11", "1e11")) == CommandResult {
+    dragged = `[1e-32, 4e-32, 1e-9], "drag_coefficient": 2.2e20`
+    expect run(trim_example.replace("[1e-12, 4e-12, 1e-11]", dragged)) == CommandResult {
       exit_code: 2,
       stderr: "satpoint: the drag is too strong to calculate with. Check the units.\n",
     }

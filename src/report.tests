@@ -7,7 +7,7 @@ import ./study { Balance }
 
 const described = description.parse("""
   \{
-    "altitude_km": 400, "densities_kg_m3": [1, 2],
+    "altitude_km": 400, "densities_kg_m3": [1e-10, 2e-10],
     "camera": \{"direction": [0, 0, 1], "max_error_deg": 10},
     "boxes": [\{"size_m": [0.2, 0.1, 0.3], "mass_kg": 4}],
     "boom": \{
@@ -37,7 +37,7 @@ table Kind | stability: Stability | is_steady: Bool | words: Str {
 
 data Found { aim: Aim, kind: Kind }
 
-// What was found for one design, at the densities 1 and 2.
+// What was found for one design, at each of the two densities.
 type Tried = [List<Found>; 2]
 type Designs = List<Tried> where 1 <= it.size <= 4
 
@@ -45,7 +45,7 @@ fn report_on(designs: [Tried]) -> Report {
   var studies = List<Study>()
   for length, tried in designs {
     surveys = List.filled_by(2, index => Survey {
-      density: F64(index + 1),
+      density: described.densities_kg_m3[index],
       balances: tried[index].map(found => Balance {
         attitude: facing(0, 0, 0),
         aim_error: F64(found.aim.degrees),
@@ -87,7 +87,7 @@ fn rows_of(tried: Tried, keep: fn(Int, Found) -> Bool) -> List<Text> {
     for found in listed.filter(one => keep(index, one)) {
       note = if flips(found) { ", UPSIDE DOWN" } else { "" }
       rows.push(
-        "{index + 1} {found.aim.degrees}.00° 0.00° 0.00° 0.00° +z +x {found.kind.words}{note}"
+        "{index + 1}e-10 {found.aim.degrees}.00° 0.00° 0.00° 0.00° +z +x {found.kind.words}{note}"
       )
     }
   }
@@ -112,12 +112,12 @@ fn expect_true_report(designs: [Tried]) {
   expect report.has_recommendation == passes
   expect text.starts_with("Balances of {name}\n")
   for index, found in shown {
-    listed = paragraph(text, "At {index + 1} kg/m³: {found.size} balance")
+    listed = paragraph(text, "At {index + 1}e-10 kg/m³: {found.size} balance")
     expect listed[0].ends_with(", {found.count(one => one.kind.is_steady)} stable")
     expect listed[2..] == rows_of(shown, (at, _) => at == index)
   }
 
-  var compared: List<Text> = ["boom m trim kg 1 2 verdict stable upside down"]
+  var compared: List<Text> = ["boom m trim kg 1e-10 2e-10 verdict stable upside down"]
   for length, tried in designs {
     errors = tried.map(found => if best(found) == no_aim { "none" } else { "{best(found)}.00°" })
     verdict = if worst(tried) > 10 {
@@ -140,12 +140,13 @@ fn expect_true_report(designs: [Tried]) {
     expect refused.is_empty() and endorsed[0] == "Recommended: {name}"
     expect endorsed[1].contains(" within {worst(shown)}.00° ") and endorsed.size == 5
     for index, found in shown {
-      expect endorsed[3 + index].starts_with("{index + 1} {best(found)}.00° ")
+      expect endorsed[3 + index].starts_with("{index + 1}e-10 {best(found)}.00° ")
     }
   } else {
     expect endorsed.is_empty() and refused.has("The closest is {name}.") == (designs.size > 1)
     for index, found in shown {
-      expect refused.any(line => line.starts_with("At {index + 1} kg/m³, ")) == (best(found) > 10)
+      expect refused.any(line => line.starts_with("At {index + 1}e-10 kg/m³, "))
+        == (best(found) > 10)
     }
   }
 

@@ -27,6 +27,6 @@ test "each design is surveyed at each density" {
 }
 
 test "one density that's out of range fails the whole study" {
-  satellite = description.parse(brick.replace("1e-12", "1e12"))
+  satellite = description.parse(brick.replace("1e-12]", `1e-12], "drag_coefficient": 2.2e24`))
   expect study_all(satellite, starting_attitudes(0)) fails OutOfRange.drag
 }

@@ -42,13 +42,13 @@ describe 0.5 1 > heavy.json
 expect_exit 1 heavy.json
 expect_text out 'Nothing is recommended'
 
-# A dart that's heavy in front. This air swings it hundreds of times an orbit, and this damping all
-# but freezes it. Its flight has to end either way.
-for damping in 0 1e6; do
-  echo '{"altitude_km": 400, "densities_kg_m3": [1e-7], "damping_n_m_s": '$damping',
+# A dart of 40 g that's heavy in front. This air swings it hundreds of times an orbit, and this
+# damping all but freezes it. Its flight has to end either way.
+for damping in 0 1e4; do
+  echo '{"altitude_km": 400, "densities_kg_m3": [1e-9], "damping_n_m_s": '$damping',
     "camera": {"direction": [0, 0, 1], "max_error_deg": 5}, "boxes": [
-    {"size_m": [0.3, 0.1, 0.12], "mass_kg": 3},
-    {"size_m": [0.01, 0.01, 0.01], "center_m": [0.1, 0, 0], "mass_kg": 1}]}' > dart.json
+    {"size_m": [0.3, 0.1, 0.12], "mass_kg": 0.03},
+    {"size_m": [0.01, 0.01, 0.01], "center_m": [0.1, 0, 0], "mass_kg": 0.01}]}' > dart.json
   expect_exit 0 dart.json
 done
 
