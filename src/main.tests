@@ -202,3 +202,34 @@ test "strong drag doesn't hide gravity's hold on the roll" with scenarios {
     expect result.stdout.contains("Warning: it could also settle upside down")
   })
 }
+
+fn plain_box_in(densities: Str) -> Text { case_file("plain-box.json").replace("1e-09", densities) }
+
+fn refusal(message: Str) -> CommandResult {
+  CommandResult { exit_code: 2, stderr: "satpoint: {message}\n" }
+}
+
+const too_thick = "can be 1e-9 kg/m³ at most, or the air is too thick to orbit in"
+
+test "air of more than 1e-9 kg/m³ is an error, wherever it is in the list" with scenarios {
+  set_time_limit(120s)
+  (densities, index) = each(
+    ("1e-07", 0),
+    ("1e-12, 1.001e-09, 0", 1),
+    ("0, 1e-9, 1.0000000000000003e-9", 2),  // It's the next F64 after the limit,
+    ("0, 1e999", 1),                        // and this is past the last.
+  )
+
+  with_tool(() => {
+    expect run_command("-", input: plain_box_in(densities))
+      == refusal("-: \"densities_kg_m3[{index}]\": {too_thick}")
+  })
+}
+
+test "air of exactly 1e-9 kg/m³ is allowed" with scenarios {
+  set_time_limit(120s)
+  with_tool(() => {
+    expect run_command("-", input: case_file("plain-box.json"))
+      == CommandResult { exit_code: 0, stdout: case_file("plain-box.txt") }
+  })
+}
