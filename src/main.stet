@@ -21,6 +21,12 @@ fn complain(message: Str) -> u8 { io.report(2, "satpoint: {system.unquoted_line(
 claim never uses programs
 claim never uses files except [files.read]
 
+// Nothing is searched in air that's too thick to orbit in.
+claim never uses search.find_rests except [study.study_all]
+claim before study.study_all(studied, _) {
+  every density in studied.densities_kg_m3 { density <= 1e-9 }
+}
+
 fn main() -> u8 {
   // The satellite in the file is studied once, from as many starts as were asked for.
   claim study.study_all.calls.size <= 1
@@ -34,8 +40,9 @@ fn main() -> u8 {
       }
   }
 
-  // There's no verdict without a study.
+  // There's no verdict without a study, and no report.
   claim if result != 2 { cli.read<Options> failed or study.study_all returned _ }
+  claim if study.study_all never called { cli.read<Options> failed or io.printed() == [] }
 
   // Unless output is lost, it's the whole report on those studies, and the exit code agrees.
   claim every study.study_all(studied, _) returned results {

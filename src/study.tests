@@ -1,4 +1,6 @@
+import random
 import ./description
+import ./samples { uniform }
 import ./search { starting_attitudes }
 import ./twist { OutOfRange }
 
@@ -29,4 +31,27 @@ test "each design is surveyed at each density" {
 test "one density that's out of range fails the whole study" {
   satellite = description.parse(brick.replace("1e-12]", `1e-12], "drag_coefficient": 2.2e24`))
   expect study_all(satellite, starting_attitudes(0)) fails OutOfRange.drag
+}
+
+// Drag doesn't twist a plain box, so air should make no difference to it.
+test "a box of a CubeSat's size is as stable as in a vacuum, in any air that's accepted" {
+  set_time_limit(120s)
+  var rng = random.new(each(0..8))
+  density = each(1e-10, 1e-9, 1e-8, 1e-7, 1e-6, 1e-5)
+  (length, height) = (uniform(edit rng, 0.105, 0.2), uniform(edit rng, 0.21, 0.34))
+  text = brick
+    .replace("1e-12", "{density}")
+    .replace("0.2, 0.1, 0.3", "{length}, 0.1, {height}")
+    .replace(": 4}", ": {uniform(edit rng, 1, 12)}}")
+
+  satellite = description.parse(text) catch _ {
+    expect density > 1e-9
+    return
+  }
+
+  for survey in Study(satellite, satellite.designs()[0], starting_attitudes(50)).surveys {
+    stable = survey.balances.filter(balance => balance.stability.is_stable())
+    expect survey.balances.size == 24
+    expect stable.map(balance => balance.aim_error) == [0.0, 0, 180, 180]
+  }
 }
