@@ -16,9 +16,11 @@
   ragged. A cube with a boom and a box at its tip is recommended on the hold of the boom's shadow
   alone, and lists some twenty families, more with more starts, and slowly. A higher line would call
   it drifting, but might do the same to the square satellite in cases/square-boom.json.
-- **Should air too thick to orbit in be refused?** If drag is some 10⁷ times gravity's twist but
-  cancels out, as on a plain box at 1e-6 kg/m³, gravity's hold on pitch and yaw falls under that line.
-  A stable design is then said to drift, and the run can take minutes. The spec gives no limit.
+- **Should a satellite that's too light for its air be refused?** What misleads the search is the
+  size of drag beside gravity's twist, and a lighter satellite gets there in thinner air. At 1e-9
+  kg/m³, the box in cases/plain-box.json has its 24 balances, 4 of them stable, at 4 kg and at 0.4 kg.
+  At 0.1 kg it gets 33, and at 0.04 kg it gets 20, none stable, and no upside-down warning. The
+  limit is on density alone, so such a file is accepted.
 - **Should `--starts` and a sweep's `count` have limits?** The spec gives none, so a huge one runs
   until memory or patience runs out.
 
@@ -33,6 +35,7 @@
 5. If any design that was tried passes, one is recommended, and none that passes aims better.
 6. Every stable upside-down balance that was found for the design that's shown is reported beside
    it.
+7. Nothing is searched or reported for a file that's beyond a limit in README.md.
 
 ## Other rules
 - Each density is judged by itself, so the suitable balance needn't be the same one at each.

@@ -22,7 +22,7 @@ The file is JSON, and [examples/](examples) has two to start from. Positions and
 | Field | Meaning |
 |-|-|
 | `altitude_km` | The height of the circular orbit |
-| `densities_kg_m3` | The densities of air that the design has to work in |
+| `densities_kg_m3` | The densities of air that the design has to work in, each from 0 to 1e-9. Thicker air is too thick to orbit in, and is an error |
 | `camera` | Its `direction`, and `max_error_deg`, the most that it may be from straight down |
 | `boxes` | Each has a `size_m` and a `mass_kg`, and may have a `center_m`, a `yaw_pitch_roll_deg` and a `name`. Parts may overlap or be inside others |
 | `panels` | The same, with one side of 0, as in `[0.3, 0, 0.2]` |
@@ -68,8 +68,8 @@ stable one that's upside down. That's mostly in thick air, so confirm a final de
 densities can take a minute.
 
 A flight takes longer the faster the satellite wobbles, and the more parts it has. With little
-damping, a few parts take some seconds at 1e-7 kg/m³, and up to a minute or two in thicker air. A
-flight of more than about 600,000 swings is given up, and the run ends with an error.
+damping, a few parts that weigh 40 g take some seconds at 1e-9 kg/m³, and lighter ones up to a minute
+or two. A flight of more than about 600,000 swings is given up, and the run ends with an error.
 
 The satellite is rigid, and Earth is a sphere with still air. Air pushes straight back on the first
 surface that it meets, so parts shade each other, and there's no lift. Sunlight and magnetism are
@@ -82,6 +82,8 @@ take the calculated twists, growth rates and steps of a flight as they come, so 
 tested.** They cover runs that finish, and don't rule out a crash or a needless error.
 
 **Proved:**
+- **Limits.** Nothing is searched or reported in air of more than 1e-9 kg/m³. That thinner air is
+  accepted, and what a refusal says, are only tested.
 - **Designs.** Every boom length is studied with every trim mass, at every listed density, and the
   choice is made from just those studies. That the values are evenly spaced and rising is only
   tested.
@@ -125,5 +127,5 @@ so that part is held to a tighter bound.
 | The growth of small disturbances | The textbook chart, and simulated flights |
 | The nudged flight | A plainer method that uses the same twists. Drawn satellites' verdicts agree up to 1e-9 kg/m³, and one dart's stray agrees to 1% up to 1e-7 |
 | That the search finds every balance | Known answers, and a count that has to cancel |
-| The report's text | A plain model of the rules, and seven whole reports |
+| The report's text | A plain model of the rules, and eight whole reports |
 | Reading the file, and giving up on a flight | Examples, and runs of the built program |

@@ -10,7 +10,11 @@ type Positive = F64 where it > 0, "must be more than 0"
 type Amount = F64 where it >= 0, "can't be negative"
 type Count = Int where it >= 1, "must be at least 1"
 type ErrorLimit = F64 where 0 < it < 90, "must be more than 0 and less than 90"
-type Densities = List<Amount> where it.size > 0, "needs at least one density"
+
+type Density = Amount
+  where it <= 1e-9, "can be 1e-9 kg/m³ at most, or the air is too thick to orbit in"
+
+type Densities = List<Density> where it.size > 0, "needs at least one density"
 
 type Triple = [F64; 3]
 type Direction = Triple where vector(it).normalize() is not none, "needs to point somewhere"
@@ -79,7 +83,19 @@ fn Sweep.values(self) -> List<F64> {
 }
 
 pub fn parse(source: [u8]) -> Description {
-  json.decode_strict<Description>(source, accepts_non_finite: false)
+  json.decode_strict<Description>(source, accepts_non_finite: false) catch e {
+    fail with_limit(e, source)
+  }
+}
+
+// A number that's too large for its type never reaches a `where`, so it's told its limit here.
+fn with_limit(e: json.Error, source: [u8]) -> json.Error {
+  is_huge = e.reason == "is out of range" and e.offset is some(at) and source.get(at) != '-'
+  if is_huge and e.path.starts_with("densities_kg_m3") {
+    json.Error { ..e, reason: "can be 1e-9 kg/m³ at most, or the air is too thick to orbit in" }
+  } else {
+    e
+  }
 }
 
 // One choice of what the team left open. Each is none if the satellite has no such part.

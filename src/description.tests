@@ -107,6 +107,7 @@ test "a mistake is refused, with its place" {
   expect complaint("400", `"NaN"`).starts_with(`"altitude_km"`)
   expect complaint("[0, 1e-12]", "[]") == `"densities_kg_m3": needs at least one density`
   expect complaint("1e-12", "-1e-12") == `"densities_kg_m3[1]": can't be negative`
+  expect complaint("1e-12", "-1e999") == `"densities_kg_m3[1]": is out of range`
   expect complaint("[0, 0, 2]", "[0, 0, 0]") == `"camera.direction": needs to point somewhere`
   expect complaint(": 10}", ": 90}").contains("less than 90")
   expect complaint("[0.2, 0.1, 0.3]", "[0.2, 0, 0.3]").contains("needs three sides")

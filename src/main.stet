@@ -21,8 +21,9 @@ fn complain(message: Str) -> u8 { io.report(2, "satpoint: {system.unquoted_line(
 claim never uses programs
 claim never uses files except [files.read]
 
-// Nothing is searched in air that's too thick to orbit in.
+// Only a study searches, and none begins in air that's too thick to orbit in.
 claim never uses search.find_rests except [study.study_all]
+
 claim before study.study_all(studied, _) {
   every density in studied.densities_kg_m3 { density <= 1e-9 }
 }
