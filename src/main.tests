@@ -233,3 +233,55 @@ test "air of exactly 1e-9 kg/m³ is allowed" with scenarios {
       == CommandResult { exit_code: 0, stdout: case_file("plain-box.txt") }
   })
 }
+
+// An empty count leaves its part out.
+fn swept_box(booms: Str, trims: Str) -> Text {
+  boom = """
+    "boom": \{
+      "root_m": [0, 0, -0.17], "direction": [0, 0, -1], "width_m": 0.01, "kg_per_m": 0.02,
+      "tip_mass_kg": 0.2, "length_m": \{"from": 0, "to": 4, "count": {booms}}
+    },
+    """
+  trim = """
+    "trim": \{"position_m": [0, 0, -0.15], "mass_kg": \{"from": 0, "to": 0.5, "count": {trims}}},
+    """
+  parts = (if booms == "" { "" } else { boom }) + (if trims == "" { "" } else { trim })
+  plain_box_in("1e-12").replace(`"boxes"`, parts + `"boxes"`)
+}
+
+const too_many = "asks for too many designs: the limit is 10000"
+
+test "more than 10,000 designs is an error, however large the counts are" with scenarios {
+  set_time_limit(120s)
+  (booms, trims, place) = each(
+    ("1000000000000", "", ""),
+    ("137", "73", ""),
+    ("10001", "", ""),
+    ("", "10001", ""),
+    ("4294967296", "4294967296", ""),                    // In 64 bits, their product would be 0,
+    ("9223372036854775807", "9223372036854775807", ""),  // and here 1.
+    ("9223372036854775808", "2", `"boom.length_m.count": `),
+    ("", "1000000000000000000000000000000000000000000", `"trim.mass_kg.count": `),
+  )
+
+  with_tool(() => {
+    expect run_command("-", input: swept_box(booms, trims)) == refusal("-: {place}{too_many}")
+  })
+}
+
+test "more than 1,000,000 starts is an error, however many more" with scenarios {
+  set_time_limit(120s)
+  starts = each("1000000000000", "1000001", "9223372036854775807", "99999999999999999999999")
+  with_tool(() => {
+    expect run_command("- --starts {starts}", input: plain_box_in("0"))
+      == refusal("--starts must be 0 to 1000000 (see --help)")
+  })
+}
+
+test "the help gives the limit on --starts" with scenarios {
+  with_tool(() => {
+    expect run_command("--help").stdout.lines().any(line => {
+      line.contains("--starts N") and line.contains("0 to 1000000")
+    })
+  })
+}
