@@ -118,3 +118,19 @@ test "a mistake is refused, with its place" {
   expect complaint(`"to": 0.5`, `"to": 0.1`).contains("trim.mass_kg")
   expect complaint("center_m", "centre_m").contains("centre_m")
 }
+
+// The trim's count is near the most that fits beside the boom's, or else far beyond it.
+test "a file is accepted just if it asks for 10,000 designs or fewer" {
+  var rng = random.new(each(0..50))
+  booms = each(2, 100, rng.between(2, 5000), rng.between(2, Int.max_value()))
+  most = max(10_000 / booms, 2)
+  trims = each(most, most + 1, rng.between(2, Int.max_value()))
+  text =
+    full.replace(`"count": 2}`, "\"count\":{trims}}").replace(`"count": 3}`, "\"count\":{booms}}")
+
+  if F64(booms) * F64(trims) <= 10_000 {
+    expect parse(text).designs().size == booms * trims
+  } else {
+    expect parse(text) fails _
+  }
+}

@@ -21,11 +21,13 @@ fn complain(message: Str) -> u8 { io.report(2, "satpoint: {system.unquoted_line(
 claim never uses programs
 claim never uses files except [files.read]
 
-// Only a study searches, and none begins in air that's too thick to orbit in.
+// Only a study searches, and none begins in air that's too thick to orbit in, or on too large a job.
 claim never uses search.find_rests except [study.study_all]
 
-claim before study.study_all(studied, _) {
-  every density in studied.densities_kg_m3 { density <= 1e-9 }
+claim before study.study_all(studied, starts) {
+  (every density in studied.densities_kg_m3 { density <= 1e-9 })
+    and studied.designs().size <= 10_000
+    and starts.size <= 24 + 1_000_000
 }
 
 fn main() -> u8 {
