@@ -21,8 +21,6 @@
   kg/m³, the box in cases/plain-box.json has its 24 balances, 4 of them stable, at 4 kg and at 0.4 kg.
   At 0.1 kg it gets 33, and at 0.04 kg it gets 20, none stable, and no upside-down warning. The
   limit is on density alone, so such a file is accepted.
-- **Should `--starts` and a sweep's `count` have limits?** The spec gives none, so a huge one runs
-  until memory or patience runs out.
 
 ## Rules that must always hold
 1. In every listed balance, gravity, drag and the orbit's turning really leave no net twist.
@@ -35,7 +33,7 @@
 5. If any design that was tried passes, one is recommended, and none that passes aims better.
 6. Every stable upside-down balance that was found for the design that's shown is reported beside
    it.
-7. Nothing is searched or reported for a file that's beyond a limit in README.md.
+7. Nothing is searched or reported for a file or a `--starts` that's beyond a limit in README.md.
 
 ## Other rules
 - Each density is judged by itself, so the suitable balance needn't be the same one at each.

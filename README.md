@@ -32,8 +32,8 @@ The file is JSON, and [examples/](examples) has two to start from. Positions and
 | `damping_n_m_s` | The twist that resists turning, for each radian a second. 0 if it's left out |
 
 The values to try are evenly spaced, as in `{"from": 0, "to": 4, "count": 9}`. Every boom length is
-tried with every trim mass. Of the designs that pass, the one with the least camera error at its
-worst density wins.
+tried with every trim mass. That may make 10,000 designs at most, and more is an error. Of the designs
+that pass, the one with the least camera error at its worst density wins.
 
 ## Reading a balance
 
@@ -64,8 +64,8 @@ balance.** A few flights are chaotic, and then a tiny change in the numbers can 
 
 The search starts from 1,024 orientations. It can miss a balance that few of them lead to, even a
 stable one that's upside down. That's mostly in thick air, so confirm a final design with a larger
-`--starts`. The examples take about a second on four cores, and one design of 100 parts at three
-densities can take a minute.
+`--starts`, which may be 1,000,000 at most. The examples take about a second on four cores, and one
+design of 100 parts at three densities can take a minute.
 
 A flight takes longer the faster the satellite wobbles, and the more parts it has. With little
 damping, a few parts that weigh 40 g take some seconds at 1e-9 kg/m³, and lighter ones up to a minute
@@ -82,8 +82,9 @@ take the calculated twists, growth rates and steps of a flight as they come, so 
 tested.** They cover runs that finish, and don't rule out a crash or a needless error.
 
 **Proved:**
-- **Limits.** Nothing is searched or reported in air of more than 1e-9 kg/m³. That thinner air is
-  accepted, and what a refusal says, are only tested.
+- **Limits.** Nothing is searched or reported in air of more than 1e-9 kg/m³, or for more than 10,000
+  designs or a `--starts` of more than 1,000,000. That a run within the limits is accepted, and what
+  a refusal says, are only tested.
 - **Designs.** Every boom length is studied with every trim mass, at every listed density, and the
   choice is made from just those studies. That the values are evenly spaced and rising is only
   tested.

@@ -40,7 +40,11 @@ pub data Description {
   panels: List<Part<PanelSize>> = [],
   boom: Boom?,
   trim: Trim?,
-} where boxes.size > 0 or panels.size > 0, "needs at least one box or panel"
+}
+  where boxes.size > 0 or panels.size > 0, "needs at least one box or panel",
+    // It divides, since the product of two counts could overflow.
+    (boom?.length_m.count else 1) <= 10_000 / (trim?.mass_kg.count else 1),
+    "asks for too many designs: the limit is 10000"
 
 Description is Json
 
@@ -93,6 +97,8 @@ fn with_limit(e: json.Error, source: [u8]) -> json.Error {
   is_huge = e.reason == "is out of range" and e.offset is some(at) and source.get(at) != '-'
   if is_huge and e.path.starts_with("densities_kg_m3") {
     json.Error { ..e, reason: "can be 1e-9 kg/m³ at most, or the air is too thick to orbit in" }
+  } else if is_huge and e.path.ends_with(".count") {
+    json.Error { ..e, reason: "asks for too many designs: the limit is 10000" }
   } else {
     e
   }

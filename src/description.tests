@@ -115,6 +115,8 @@ test "a mistake is refused, with its place" {
     .contains("needs one side of 0")
   expect complaint(`"mass_kg": 4`, `"mass_kg": 0`) == `"boxes[0].mass_kg": must be more than 0`
   expect complaint(`"count": 3`, each(`"count": 1`, `"count": 0`)).contains("boom.length_m")
+  expect complaint(`"count": 3`, `"count": -99999999999999999999`)
+    == `"boom.length_m.count": is out of range`
   expect complaint(`"to": 0.5`, `"to": 0.1`).contains("trim.mass_kg")
   expect complaint("center_m", "centre_m").contains("centre_m")
 }

@@ -6,14 +6,29 @@ import ./report { Report, has_passing_design }
 import ./search
 import ./study
 
+const most_starts = 1_000_000
+
+type Starts = Int where 0 <= it <= most_starts
+
 // Finds where a satellite points itself, and the boom length or trim mass that best aims its
 // camera. Exits with 0 if a design is recommended, with 1 if none is, and with 2 on an error.
 data Options {
-  file: cli.FileOrDash,  // the satellite's description, in JSON
-  starts: Size = 1000,   // orientations to search from, besides the 24 that are square to the orbit
+  // the satellite's description, in JSON
+  file: cli.FileOrDash,
+  // orientations to search from, besides the 24 that are square to the orbit
+  starts: Starts = 1000,
 }
 
 Options is cli.Cli { file as "FILE", starts as "--starts N" }
+
+// A number that's too large for an Int is only called out of range, so it's told the limit here.
+fn with_limit(e: cli.Error) -> cli.Error {
+  if e.reason is :invalid and e.name == "--starts" {
+    cli.invalid("satpoint", "--starts must be 0 to {most_starts}")
+  } else {
+    e
+  }
+}
 
 fn complain(message: Str) -> u8 { io.report(2, "satpoint: {system.unquoted_line(message)}") }
 
@@ -21,9 +36,10 @@ fn complain(message: Str) -> u8 { io.report(2, "satpoint: {system.unquoted_line(
 claim never uses programs
 claim never uses files except [files.read]
 
-// Only a study searches, and none begins in air that's too thick to orbit in, or on too large a job.
+// Nothing is searched outside a study.
 claim never uses search.find_rests except [study.study_all]
 
+// No study begins in air that's too thick to orbit in, or with too many designs or starts.
 claim before study.study_all(studied, starts) {
   (every density in studied.densities_kg_m3 { density <= 1e-9 })
     and studied.designs().size <= 10_000
@@ -63,7 +79,7 @@ fn main() -> u8 {
     result == 2
   }
 
-  options = cli.read<Options>("satpoint") catch e { return cli.report(e) }
+  options = cli.read<Options>("satpoint") catch e { return cli.report(with_limit(e)) }
   source = io.reader_or_stdin(options.file.path()).read_all() catch e { return complain("{e}") }
   satellite = description.parse(source) catch e { return complain("{options.file.text()}: {e}") }
   studies = study.study_all(satellite, search.starting_attitudes(options.starts)) catch e {
