@@ -52,6 +52,27 @@ for damping in 0 1e4; do
   expect_exit 0 dart.json
 done
 
+# The most starts and the most designs that are allowed. A plain box in a vacuum keeps them quick.
+plain_box() {
+  echo '{"altitude_km": 500, "densities_kg_m3": [0], '"$1"'
+    "camera": {"direction": [0, 0, 1], "max_error_deg": 10},
+    "boxes": [{"size_m": [0.105, 0.1, 0.34], "mass_kg": 4}]}'
+}
+
+plain_box > box.json
+expect_exit 0 box.json --starts 0
+expect_text out 'At 0 kg/m³: 24 balances, 4 stable'
+mv out first
+expect_exit 0 box.json --starts 1000000
+cmp first out
+
+plain_box '"damping_n_m_s": 1, "trim": {"position_m": [0, 0, -0.15],
+  "mass_kg": {"from": 0, "to": 0.5, "count": 10000}},' > most.json
+expect_exit 0 most.json --starts 0
+expect_text out 'Recommended: a trim of 0 kg'
+others=$(grep -c ' passes ' out)
+[ "$others" = 9999 ] || { echo "$others other designs passed, not 9999"; exit 1; }
+
 # A report that's lost is an error, and not a verdict.
 if [ -w /dev/full ]; then
   code=0
