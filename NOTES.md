@@ -1,21 +1,6 @@
 # Notes
 
 ## Open questions about the spec
-- **What if a nudged flight can't be finished?** The work grows with the number of swings, and a run
-  mustn't hang. So after 20 million steps, or some 600,000 swings, the design is too extreme to
-  calculate with. That's an error, because either verdict would be a guess. It ends the whole run,
-  even if another design passes. The alternative is to skip just that design, and say so.
-- **Is one nudge enough?** Of 145 stable balances of drawn boxes with a fin, 4 toppled after a 1°
-  nudge about one of three other axes, and 3 of those turned over. Nudging about more axes would
-  catch them, but takes as many more flights, and changes the rule that the owner gave.
-- **Should the search try harder by default?** Of some 250 drawn satellites, 4 had stable balances
-  that 1,024 starts missed, in their own axes or in turned ones, all in air of 5e-11 kg/m³ or more.
-  One lost its only warning of settling upside down. 10,000 starts found them, in up to ten times as
-  long.
-- **How faint a hold should count?** The rule of 10⁻⁸ below draws the line, and near it the answer is
-  ragged. A cube with a boom and a box at its tip is recommended on the hold of the boom's shadow
-  alone, and lists some twenty families, more with more starts, and slowly. A higher line would call
-  it drifting, but might do the same to the square satellite in cases/square-boom.json.
 - **Should a satellite that's too light for its air be refused?** What misleads the search is the
   size of drag beside gravity's twist, and a lighter satellite gets there in thinner air. At 1e-9
   kg/m³, the box in cases/plain-box.json has its 24 balances, 4 of them stable, at 4 kg and at 0.4 kg.
@@ -54,6 +39,13 @@
   sides, and is stable only if it's stable on all of them.
 - A balance drifts if its weakest restoring twist is under 10⁻⁸ of the largest possible twist. Drag
   has none about the direction of flight, so there it's gravity's, or 10⁻⁵ of drag's if that's more.
+  That holds even near the line, where the answer is ragged.
+- A flight that can't be finished in 20 million steps is an error, since either verdict would be a
+  guess. It ends the whole run, even if another design passes.
+- A balance gets just the one nudge, though a nudge about another axis may topple one that survives.
+- The search keeps its 1,024 starts. Of 1,809 drawn satellites in thick air, 10,000 starts found more
+  stable balances for 29. None of those gained a recommendation, and none that was recommended had
+  lacked its upside-down warning.
 - Damping is the same about every axis, and acts on turning relative to the orbit, so it moves no
   balance.
 - If nothing is recommended, the report shows the design that passes at the most densities. Of

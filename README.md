@@ -53,6 +53,10 @@ down. It yaws about z, then pitches about its new y, and then rolls about its ne
 - **drifts:** nothing holds it about some axis, as when a satellite is perfectly square.
 - **one of a family:** its neighbors balance too, and of those found, the one that aims best is listed.
 
+A hold of under 10⁻⁸ of the largest possible twist counts as none, and near that line the answer is
+ragged. A cube with a box at the tip of its boom lists some twenty families, and their number can
+change with `--starts`.
+
 Each balance that would be stable, of either kind, and isn't upside down gets one nudge. It starts at
 rest relative to the orbit, turned 1°, right-handed, about the axis midway between ahead, right and
 down, and flies 200 orbits with its damping. It topples if the camera error ever differs from the
@@ -126,7 +130,7 @@ so that part is held to a tighter bound.
 | The printed balances' twists and camera errors | Newton's law and thin sheets of air, with none of the program's physics |
 | Mass, inertia and outlines | Formulas, and a grid of rays |
 | The growth of small disturbances | The textbook chart, and simulated flights |
-| The nudged flight | A plainer method that uses the same twists. Drawn satellites' verdicts agree up to 1e-9 kg/m³, and one dart's stray agrees to 1% up to 1e-7 |
+| The nudged flight | A plainer method that uses the same twists. Drawn satellites' verdicts agree up to 1e-9 kg/m³, and one dart's stray agrees to 1% in air up to 100 times thicker |
 | That the search finds every balance | Known answers, and a count that has to cancel |
 | The report's text | A plain model of the rules, and eight whole reports |
 | Reading the file, and giving up on a flight | Examples, and runs of the built program |
