@@ -86,9 +86,10 @@ take the calculated twists, growth rates and steps of a flight as they come, so 
 tested.** They cover runs that finish, and don't rule out a crash or a needless error.
 
 **Proved:**
-- **Limits.** Nothing is searched or reported in air of more than 1e-9 kg/m³, or for more than 10,000
-  designs or a `--starts` of more than 1,000,000. That a run within the limits is accepted, and what
-  a refusal says, are only tested.
+- **Limits.** Nothing is searched in air of more than 1e-9 kg/m³, or for more than 10,000 designs or
+  a `--starts` of more than 1,000,000. A file that's refused gets no report. That a run within the
+  limits is accepted, what a refusal says, and the output and exit code for a bad `--starts`, are
+  only tested.
 - **Designs.** Every boom length is studied with every trim mass, at every listed density, and the
   choice is made from just those studies. That the values are evenly spaced and rising is only
   tested.
