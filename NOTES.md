@@ -1,11 +1,7 @@
 # Notes
 
 ## Open questions about the spec
-- **Should a satellite that's too light for its air be refused?** What misleads the search is the
-  size of drag beside gravity's twist, and a lighter satellite gets there in thinner air. At 1e-9
-  kg/m³, the box in cases/plain-box.json has its 24 balances, 4 of them stable, at 4 kg and at 0.4 kg.
-  At 0.1 kg it gets 33, and at 0.04 kg it gets 20, none stable, and no upside-down warning. The
-  limit is on density alone, so such a file is accepted.
+None.
 
 ## Rules that must always hold
 1. In every listed balance, gravity, drag and the orbit's turning really leave no net twist.
@@ -15,10 +11,14 @@
    topples it. One that survives the nudge keeps its verdict, and so does one that's upside down.
 4. A design is recommended only if it has a stable balance that aims the camera well enough at every
    listed density. So none is recommended on a balance that the nudge topples.
-5. If any design that was tried passes, one is recommended, and none that passes aims better.
+5. If any design that was tried passes, on both its balances and its releases, one is recommended,
+   and none that passes aims better.
 6. Every stable upside-down balance that was found for the design that's shown is reported beside
    it.
 7. Nothing is searched or reported for a file or a `--starts` that's beyond a limit in README.md.
+8. No design is recommended unless it settles from every listed release, at every listed density,
+   without ever turning over.
+9. Without `release`, nothing is flown but the nudges, and the report says nothing of releases.
 
 ## Other rules
 - Each density is judged by itself, so the suitable balance needn't be the same one at each.
@@ -40,17 +40,25 @@
 - A balance drifts if its weakest restoring twist is under 10⁻⁸ of the largest possible twist. Drag
   has none about the direction of flight, so there it's gravity's, or 10⁻⁵ of drag's if that's more.
   That holds even near the line, where the answer is ragged.
-- A flight that can't be finished in 20 million steps is an error, since either verdict would be a
-  guess. It ends the whole run, even if another design passes.
+- A flight that can't be finished in 20 million steps, from a nudge or a release, is an error, since
+  any verdict would be a guess. It ends the whole run, even if another design passes.
 - A balance gets just the one nudge, though a nudge about another axis may topple one that survives.
 - The search keeps its 1,024 starts. Of 1,809 drawn satellites in thick air, 10,000 starts found more
   stable balances for 29. None of those gained a recommendation, and none that was recommended had
   lacked its upside-down warning.
 - Damping is the same about every axis, and acts on turning relative to the orbit, so it moves no
   balance.
-- If nothing is recommended, the report shows the design that passes at the most densities. Of
-  those, it's the one with a stable balance at the most densities, and then the one that aims best
-  at the worst of them. Its upside-down balances are still reported.
+- Just the designs whose balances pass are flown from the releases. Each makes all of its flights,
+  even if one has failed. The flights change no balance, no balance's verdict and no warning's rule.
+- A flight that turns over ends there, since which way up it then lands is luck. A release that
+  starts upside down turns over in orbit 1, and an error of exactly 90° or `max_error_deg` isn't over.
+- The moment between two orbits belongs to both.
+- If nothing is recommended and designs were flown, the report shows the flown one with the most
+  flights that settle, then the best aim at its worst density, and then the first.
+- If none was flown either, it shows the design that passes at the most densities. Of those, it's the
+  one with a stable balance at the most densities, and then the one that aims best at the worst of
+  them. Either way, its upside-down balances are still reported.
+- A satellite that's very light for its air is accepted, though the search can mislead there.
 - A boom along one of the satellite's axes has its sides square to the other two. Any other boom is
   tilted from the nearest axis, by the shortest turn.
 - A boom of length 0 leaves its tip mass at its root.
