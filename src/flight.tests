@@ -9,13 +9,15 @@ import ./attitude { Attitude }
 import ./body { Block, Body }
 import ./description
 import ./geometry { Vector, x_axis, y_axis, z_axis }
+import ./motion { Motion }
 import ./nudge as nudging
-import ./samples { air, block, facing, random_blocks, uniform }
+import ./samples { air, block, facing, random_blocks, random_vector, uniform }
 import ./search { find_rests, starting_attitudes }
 import ./settling { Rest, settle }
 import ./stability { assess }
 import ./study
 import ./twist { Model }
+import ./watch
 
 // The satellite's quaternion and angular velocity, relative to the stars.
 data State { parts: [F64; 4], spin: Vector }
@@ -37,6 +39,14 @@ fn State.change(self, model: Model, time: F64) -> State {
   inverse = model.inertia.inverse() else panic("the inertia has an inverse")
   half = Quat { parts: [@spin.x / 2, @spin.y / 2, @spin.z / 2, 0] }
   State { parts: Quat { parts: @parts }.times(half).parts, spin: inverse.apply(twist) }
+}
+
+fn State.after(self, model: Model, time: F64, step: F64) -> State {
+  a = @change(model, time)
+  b = (self + a * (step / 2)).change(model, time + step / 2)
+  c = (self + b * (step / 2)).change(model, time + step / 2)
+  d = (self + c * step).change(model, time + step)
+  self + (a + b * 2 + c * 2 + d) * (step / 6)
 }
 
 const nudge = 1e-8
@@ -61,11 +71,7 @@ fn fly(model: Model, start: Attitude, orbits: F64, distance: fn(Attitude) -> F64
   // In thick air, the wobble speeds up with the square root of the twist.
   step = min(0.02, 0.25 / model.scale.sqrt())
   while time < orbits * tau {
-    a = state.change(model, time)
-    b = (state + a * (step / 2)).change(model, time + step / 2)
-    c = (state + b * (step / 2)).change(model, time + step / 2)
-    d = (state + c * step).change(model, time + step)
-    state += (a + b * 2 + c * 2 + d) * (step / 6)
+    state = state.after(model, time, step)
     time += step
     furthest = max(furthest, distance(state.attitude(time)))
   }
@@ -219,4 +225,48 @@ const trim_example: [u8] = embed "../examples/trim.json"
 test "the trim example's verdicts hold in its thickest air, where its heaviest trims topple" {
   set_time_limit(120s)
   expect_flights_to_agree(description.parse(trim_example.replace("1e-12, 4e-12, ", "")))
+}
+
+// Returns the largest camera error in each orbit, from 2,000 even steps, until one is over 90°.
+fn plain_errors(model: Model, camera: Vector, start: Motion, orbits: Size) -> List<F64> {
+  spin = start.turning - start.attitude.right()
+  var state = State { parts: start.attitude.rotation.parts, spin }, errors = List<F64>()
+  step = tau / 2000
+  for orbit in 0..orbits {
+    var widest = state.attitude(tau * F64(orbit)).aim_error(camera)
+    for index in 0..2000 {
+      time = tau * F64(orbit) + step * F64(index)
+      state = state.after(model, time, step)
+      widest = max(widest, state.attitude(time + step).aim_error(camera))
+    }
+
+    errors.push(widest)
+    if widest > 90 { break }
+  }
+
+  errors
+}
+
+test "from any motion, each orbit's widest error is this flight's, to 0.05°" {
+  set_time_limit(120s)
+  var rng = random.new(each(0..24))
+  satellite = random_finned_box(edit rng)
+  model = Model(
+    satellite.body(satellite.designs()[0]),
+    air(10.0.pow(uniform(edit rng, -14, -11.5)), each(0.0, 1e-5, 1e-3)),
+  )
+
+  angles = random_vector(edit rng, -25, 25)
+  start = Motion {
+    attitude: facing(angles.x * 7, angles.y, angles.z),
+    turning: random_vector(edit rng, -0.7, 0.7),
+  }
+
+  camera = satellite.camera.axis()
+  expected = plain_errors(model, camera, start, 5)
+  found = watch.widest_errors(model, camera, start, 5) else panic("it's finished")
+  expect found.size == expected.size
+  for orbit, error in expected {
+    if error > 90 { expect found[orbit] > 90 } else { expect found[orbit].is_near(error, 0.05) }
+  }
 }
