@@ -2,8 +2,10 @@
 import json { Json }
 import vectors { vec3 }
 import extra/space { Quat }
+import ./attitude { Attitude }
 import ./body { Block, Body }
 import ./geometry { Rotation, Vector, origin, x_axis, y_axis, yaw_pitch_roll, z_axis }
+import ./motion { Motion }
 import ./twist { Conditions, Orbit }
 
 type Positive = F64 where it > 0, "must be more than 0"
@@ -40,13 +42,17 @@ pub data Description {
   panels: List<Part<PanelSize>> = [],
   boom: Boom?,
   trim: Trim?,
+  release: Release??,  // A null is some(none), so that it can be refused.
 }
   where boxes.size > 0 or panels.size > 0, "needs at least one box or panel",
     // It divides, since the product of two counts could overflow.
     (boom?.length_m.count else 1) <= 10_000 / (trim?.mass_kg.count else 1),
-    "asks for too many designs: the limit is 10000"
+    "asks for too many designs: the limit is 10000",
+    release is not some(none), "can't have a release that's null"
 
 Description is Json
+
+pub fn Description.releases(self) -> Release? { @release else none }
 
 pub data Camera { direction: Direction, max_error_deg: ErrorLimit }
 
@@ -72,6 +78,28 @@ pub data Boom {
 
 // A point mass, which catches no air.
 pub data Trim { position_m: Triple, mass_kg: Sweep }
+
+type Orbits = Int where 1 <= it <= 1000
+type States = List<State> where 1 <= it.size <= 100, "needs 1 to 100 states"
+type TurningRate = F64 where -10 <= it <= 10, "must be -10 to 10"
+
+// The ways in which the satellite may be let go, and how long it then has to settle.
+pub data Release { within_orbits: Orbits, states: States }
+
+pub data State {
+  yaw_pitch_roll_deg: Triple = [0, 0, 0],
+  turning_deg_s: [TurningRate; 3] = [0, 0, 0],  // relative to the orbit, about its own x, y and z
+}
+
+// A flight's unit of time is a radian of the orbit.
+pub fn State.motion(self, orbit: Orbit) -> Motion {
+  [yaw, pitch, roll] = @yaw_pitch_roll_deg
+  [x, y, z] = @turning_deg_s
+  Motion {
+    attitude: Attitude { rotation: yaw_pitch_roll(yaw, pitch, roll) },
+    turning: vec3(x.to_radians(), y.to_radians(), z.to_radians()) / orbit.rate(),
+  }
+}
 
 pub data Sweep { from: Amount, to: Amount, count: Count }
   where from <= to and (count == 1) == (from == to),

@@ -1,5 +1,5 @@
 import random
-import ./samples { block, is_near, is_near_matrix, random_rotation, random_vector }
+import ./samples { block, facing, is_near, is_near_matrix, random_rotation, random_vector }
 import ./search { starting_attitudes }
 import ./silhouette { Silhouette }
 
@@ -135,4 +135,58 @@ test "a file is accepted just if it asks for 10,000 designs or fewer" {
   } else {
     expect parse(text) fails _
   }
+}
+
+fn releasing(release: Str) -> Text { full.replace("400,", "400, \"release\": {release},") }
+
+fn states(count: Size) -> Text { "[{List.filled(count, `{}`).join(",")}]" }
+
+test "a state's angles are a balance's, and its turning is in orbits' worth, or else they're 0" {
+  satellite = parse(
+    releasing(
+      `{"within_orbits": 1, "states": [{},`
+        + `{"yaw_pitch_roll_deg": [10, 20, 400], "turning_deg_s": [10, -10, 0.5]}]}`
+    )
+  )
+  release = satellite.releases() else panic("it has one")
+  [still, moving] = release.states.map(state => state.motion(satellite.orbit())) else panic("two")
+  expect still == Motion { attitude: facing(0, 0, 0), turning: origin }
+  expect moving.attitude == facing(10, 20, 400)
+
+  // This orbit takes 5,553.6 seconds.
+  expect is_near(moving.turning, vec3(10.0, -10.0, 0.5) * (5553.6 / 360), 0.01)
+  expect parse(full).releases() is none
+}
+
+test "a release may have up to 1,000 orbits and 100 states" {
+  text = releasing("\{\"within_orbits\": 1000, \"states\": {states(100)}}")
+  expect parse(text).releases().map(given => (given.within_orbits, given.states.size))
+    == (1000, 100)
+}
+
+test "any other release is refused, with its place" {
+  good = `{"within_orbits": 30, "states": [{"turning_deg_s": [0, 0, 1]}]}`
+  state = `[{"turning_deg_s": [0, 0, 1]}]`
+  (part, mistake, words) = each(
+    ("30", "0", `"release.within_orbits": must be 1 to 1000`),
+    ("30", "1001", `"release.within_orbits": must be 1 to 1000`),
+    ("30", "1.5", `"release.within_orbits": must be a whole number`),
+    ("30", "99999999999999999999", `"release.within_orbits": is out of range`),
+    (`"within_orbits": 30,`, "", "within_orbits"),
+    (state, "[]", `"release.states": needs 1 to 100 states`),
+    (state, states(101)[..], `"release.states": needs 1 to 100 states`),
+    ("1]", "10.001]", `"release.states[0].turning_deg_s[2]": must be -10 to 10`),
+    ("[0, 0,", "[-10.001, 0,", `"release.states[0].turning_deg_s[0]": must be -10 to 10`),
+    ("[0, 0, 1]", "[0, 0]", "turning_deg_s"),
+    ("[0, 0, 1]", "null", "turning_deg_s"),
+    ("turning_deg_s", "turning", "turning"),
+    (good, "null", "can't have a release that's null"),
+  )
+
+  _ = parse(releasing(good.replace(part, mistake))) catch e {
+    expect "{e}".contains(words)
+    return
+  }
+
+  panic("it was accepted")
 }
