@@ -1,5 +1,6 @@
-// The balances of each design, at each density of air.
+// The balances of each design, and its flights from the releases, at each density of air.
 import parallel
+import ./advice
 import ./attitude { Attitude }
 import ./description { Description, Design }
 import ./geometry { Vector }
@@ -7,6 +8,7 @@ import ./nudge
 import ./search { find_rests }
 import ./settling { Rest }
 import ./stability { Stability, assess }
+import ./trial { Trial, fly_all }
 import ./twist { Model, OutOfRange }
 
 pub data Balance {
@@ -21,7 +23,13 @@ pub fn Balance.is_upside_down(self) -> Bool { @aim_error > 90 }
 // What was found at one density, from the best aim to the worst.
 pub data Survey { density: F64, balances: List<Balance> }
 
-pub data Study { design: Design, surveys: List<Survey> }
+pub data Study {
+  design: Design,
+  surveys: List<Survey>,
+  trials: List<Trial> = [],  // one for each density, or none if it wasn't flown
+}
+
+pub fn Study.was_flown(self) -> Bool { not @trials.is_empty() }
 
 const widest_stray = 10.0  // degrees of camera error
 
@@ -131,7 +139,13 @@ pub fn Study.new(satellite: Description, design: Design, starts: [Attitude]) -> 
     surveys.push(Survey { density, balances: balances_of(model, satellite.camera.axis(), starts) })
   }
 
-  Study { design, surveys }
+  var study = Study { design, surveys }
+  if satellite.releases() is some(release)
+      and advice.worst_error(study, satellite.camera.max_error_deg) is not none {
+    study.trials = fly_all(satellite, design, release)
+  }
+
+  study
 }
 
 pub fn study_all(satellite: Description, starts: [Attitude]) -> List<Study> {

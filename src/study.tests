@@ -55,3 +55,15 @@ test "a box of a CubeSat's size is as stable as in a vacuum, in any air that's a
     expect stable.map(balance => balance.aim_error) == [0.0, 0, 180, 180]
   }
 }
+
+test "just the designs whose balances pass are flown, from each state at each density" {
+  release = `"release": {"within_orbits": 1, "states": [{"yaw_pitch_roll_deg": [0, 0, 180]}, {}]},`
+  strict = brick.replace(": 10}", ": 1}")
+  satellite = description.parse(strict.replace("400,", "400, {release}"))
+  [plain, trimmed] = study_all(satellite, starting_attitudes(50)) else panic("two")
+  expect plain.trials.map(trial => trial.density) == [0, 1e-12] and not trimmed.was_flown()
+  for trial in plain.trials { expect trial.outcomes is [:turns_over(1), :settles(0, _)] }
+
+  unreleased = study_all(description.parse(strict), starting_attitudes(50))
+  expect unreleased == [Study { ..plain, trials: [] }, trimmed]
+}
