@@ -1,6 +1,7 @@
 // Chooses the design to recommend.
 import ./description { Camera }
 import ./study { Balance, Study, Survey }
+import ./trial { flights_settled }
 
 pub data Recommendation {
   choice: Size,         // its position among the studies
@@ -16,6 +17,17 @@ pub spec fn can_aim_within(survey: Survey, degrees: F64) -> Bool {
 
 pub spec fn always_aims_within(study: Study, degrees: F64) -> Bool {
   study.surveys.size > 0 and (every survey in study.surveys { can_aim_within(survey, degrees) })
+}
+
+// A design that wasn't flown has no flight against it.
+pub spec fn always_settles(study: Study) -> Bool {
+  every trial in study.trials {
+    every ending in trial.outcomes { ending is :settles(_, _) }
+  }
+}
+
+pub spec fn passes_within(study: Study, degrees: F64) -> Bool {
+  always_aims_within(study, degrees) and always_settles(study)
 }
 
 // At some density, no stable balance has an error of less than `degrees`.
@@ -81,6 +93,15 @@ pub fn worst_error(study: Study, limit: F64) -> F64? {
   worst
 }
 
+// Returns the error at the worst density, or none if the design fails on its balances or a flight.
+pub fn score(study: Study, limit: F64) -> F64? {
+  claim (result is not none) == passes_within(study, limit)
+  claim if result is not none { identical(result, worst_error(study, limit)) }
+
+  settles = study.trials.all(trial => trial.outcomes.all(ending => ending is :settles(_, _)))
+  if settles { worst_error(study, limit) } else { none }
+}
+
 // Returns the stable balances in which the satellite could be stuck with its camera off target.
 pub fn traps(study: Study, camera: Camera) -> List<Survey> {
   claim shows_every_upside_down(result, study)
@@ -104,24 +125,26 @@ pub fn traps(study: Study, camera: Camera) -> List<Survey> {
 // Of the designs that are equally good, the first wins.
 pub fn recommend(studies: [Study], camera: Camera) -> Recommendation? {
   claim (result is none)
-    == (every study in studies { not always_aims_within(study, camera.max_error_deg) })
+    == (every study in studies { not passes_within(study, camera.max_error_deg) })
   claim if result is some(advice) {
     advice.choice < studies.size
-      and always_aims_within(studies[advice.choice], camera.max_error_deg)
+      and passes_within(studies[advice.choice], camera.max_error_deg)
       and always_aims_within(studies[advice.choice], advice.worst_error)
       and shows_every_upside_down(advice.traps, studies[advice.choice])
   }
 
-  // No other design does better at its own worst density.
+  // No other design that settles does better at its own worst density.
   claim if result is some(advice) {
     every study in studies {
-      study.surveys.size == 0 or is_held_back_to(study, advice.worst_error)
+      study.surveys.size == 0
+        or not always_settles(study)
+        or is_held_back_to(study, advice.worst_error)
     }
   }
 
   // Every earlier design does worse.
   claim if result is some(advice) {
-    every study in studies[..advice.choice] { not always_aims_within(study, advice.worst_error) }
+    every study in studies[..advice.choice] { not passes_within(study, advice.worst_error) }
   }
 
   claim if result is some(advice) {
@@ -140,11 +163,11 @@ pub fn recommend(studies: [Study], camera: Camera) -> Recommendation? {
   var best: (Size, F64)? = none
   for index, study in studies {
     invariant every done in studies[..index] {
-      not always_aims_within(done, camera.max_error_deg)
+      not passes_within(done, camera.max_error_deg)
         or (best is some((_, least)) and is_held_back_to(done, least))
     }
 
-    error = worst_error(study, camera.max_error_deg) else continue
+    error = score(study, camera.max_error_deg) else continue
     if best is not some((_, least)) or error < least { best = (index, error) }
   }
 
@@ -170,6 +193,8 @@ spec fn is_as_close(study: Study, other: Study, camera: Camera) -> Bool {
     densities_failed(study, limit) < densities_failed(other, limit)
   } else if densities_failed(study, 180) != densities_failed(other, 180) {
     densities_failed(study, 180) < densities_failed(other, 180)
+  } else if flights_settled(study.trials) != flights_settled(other.trials) {
+    flights_settled(study.trials) > flights_settled(other.trials)
   } else {
     every degrees: F64 {
       if misses_by_over(study, degrees) { misses_by_over(other, degrees) }
@@ -177,8 +202,9 @@ spec fn is_as_close(study: Study, other: Study, camera: Camera) -> Bool {
   }
 }
 
-// When no design passes, returns the one that passes at the most densities. Of those, it's the one
-// that's stable at the most, and then the one whose stable balances aim best.
+// When no design passes, returns the one whose balances pass at the most densities, which is a
+// flown one if any was flown. Of those, it's the one that's stable at the most, then the one with
+// the most flights that settle, and then the one whose stable balances aim best.
 pub fn closest(studies: [Study], camera: Camera) -> Size? {
   claim (result is none) == studies.is_empty()
   claim if result is some(position) {
@@ -195,6 +221,7 @@ pub fn closest(studies: [Study], camera: Camera) -> Size? {
     study => (
       study.surveys.count(survey => best_aim(survey, camera.max_error_deg) is none),
       study.surveys.count(survey => best_aim(survey, 180) is none),
+      -flights_settled(study.trials),
       worst_stable_error(study),
     )
   )

@@ -1,6 +1,8 @@
 import ./description { Design }
+import ./outcome { Outcome, Swing }
 import ./samples { facing }
 import ./stability { Stability }
+import ./trial { Trial }
 
 const camera = Camera { direction: [0, 0, 1], max_error_deg: 10 }
 
@@ -65,4 +67,41 @@ test "the closest design passes at the most densities, and then aims best" {
   ]
 
   expect closest(studies, camera) == 2
+}
+
+const settled: Outcome = :settles(3, Swing { widest: 30, at_end: 2 })
+const unsettled: Outcome = :never_settles(Swing { widest: 30, at_end: 20 })
+const flipped: Outcome = :turns_over(1)
+
+// It has two densities, and the given aim and flights at the second.
+fn flown(aim_error: F64, outcomes: [Outcome]) -> Study {
+  Study {
+    ..study_of([[found(0)], [found(aim_error)]]),
+    trials: [
+      Trial { density: 0, outcomes: outcomes.map(_ => settled) },
+      Trial { density: 1, outcomes },
+    ],
+  }
+}
+
+test "one flight that doesn't settle rules a design out, and the best of the rest wins" {
+  studies = [
+    flown(1, [settled, each(unsettled, flipped)]),
+    flown(7, [settled, settled]),
+    flown(6, [settled, settled]),
+  ]
+
+  expect recommend(studies, camera)?.choice == 2 and recommend(studies[..1], camera) is none
+}
+
+test "the closest is the flown design with the most flights that settle, then the best aim" {
+  studies = [
+    study_of([[found(0)], [found(11)]]),
+    flown(1, [flipped, unsettled]),
+    flown(9, [settled, unsettled]),
+    flown(8, [flipped, settled]),
+    flown(8, [settled, unsettled]),
+  ]
+
+  expect closest(studies, camera) == 3 and closest(studies[..2], camera) == 1
 }

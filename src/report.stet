@@ -1,6 +1,6 @@
 // What the command prints. The verdict comes last, where it stays on the screen.
 import math { tau }
-import ./advice { always_aims_within, best_aim, holds_still }
+import ./advice { best_aim, holds_still, passes_within }
 import ./description { Camera, Description }
 import ./study { Study, Survey }
 import ./wording { balance_table, degrees, indented_table, number }
@@ -12,7 +12,7 @@ spec fn has_stable(surveys: [Survey], beyond_degrees: F64) -> Bool {
 }
 
 pub spec fn has_passing_design(satellite: Description, studies: [Study]) -> Bool {
-  any study in studies { always_aims_within(study, satellite.camera.max_error_deg) }
+  any study in studies { passes_within(study, satellite.camera.max_error_deg) }
 }
 
 pub data Report { sections: List<Text>, has_recommendation: Bool }
@@ -122,10 +122,8 @@ fn design_row(study: Study, camera: Camera, is_chosen: Bool) -> List<Text> {
   claim result.size >= 2 and {
     verdict = result[result.size - 2]
     (verdict == "recommended") == is_chosen
-      and (verdict == "passes")
-        == (not is_chosen and always_aims_within(study, camera.max_error_deg))
-      and (verdict == "fails")
-        == (not is_chosen and not always_aims_within(study, camera.max_error_deg))
+      and (verdict == "passes") == (not is_chosen and passes_within(study, camera.max_error_deg))
+      and (verdict == "fails") == (not is_chosen and not passes_within(study, camera.max_error_deg))
   }
 
   claim result.last() == if has_stable(study.surveys, 90) { "yes" } else { "no" }
@@ -135,7 +133,7 @@ fn design_row(study: Study, camera: Camera, is_chosen: Bool) -> List<Text> {
     row.push(best_aim(survey, 180).map(best => degrees(best.aim_error)) else "none")
   }
 
-  passes = advice.worst_error(study, camera.max_error_deg) is not none
+  passes = advice.score(study, camera.max_error_deg) is not none
   row.push(if is_chosen { "recommended" } else if passes { "passes" } else { "fails" })
   row.push(if can_flip(study.surveys) { "yes" } else { "no" })
   row
@@ -171,8 +169,14 @@ fn endorsement(chosen: Study, worst_error: F64, camera: Camera) -> Text {
 fn refusal(closest: Study, tried: Size, camera: Camera) -> Text {
   claim result.starts_with("Nothing is recommended")
 
-  var text = "Nothing is recommended: no design has a stable balance with the camera within "
-  text += "{number(camera.max_error_deg)}° of straight down at every listed density.\n"
+  var text = "Nothing is recommended: "
+  if closest.was_flown() {
+    text += "no design that aims well enough settles from every release.\n"
+  } else {
+    text += "no design has a stable balance with the camera within "
+    text += "{number(camera.max_error_deg)}° of straight down at every listed density.\n"
+  }
+
   if tried > 1 { text += "The closest is {wording.design(closest.design)}.\n" }
   for survey in closest.surveys {
     if best_aim(survey, camera.max_error_deg) is none {
