@@ -285,3 +285,48 @@ test "the help gives the limit on --starts" with scenarios {
     })
   })
 }
+
+test "a design has to settle from every release, and the report shows its flights" with scenarios {
+  set_time_limit(120s)
+  (name, exit_code) = each(
+    ("release-boom", u8(0)),  // The boom that aims best settles too slowly.
+    // Two booms settle as often, and the one that aims better is shown.
+    ("release-none-settles", 1),
+    ("release-near-cube", 1),   // It moves so slowly that long steps could miss a swing.
+    ("release-flat-roof", 1),   // It turns over from under 2° off its balance.
+    ("release-fast-spin", 0),   // Its damping stops a spin of 3° a second in time.
+    ("release-none-flown", 1),  // No design aims well enough to be flown.
+  )
+
+  with_tool(() => {
+    expect run_command("-", input: case_file("{name}.json"))
+      == CommandResult { exit_code, stdout: case_file("{name}.txt") }
+  })
+}
+
+test "a release that's out of bounds, or too fast to follow, gets no report" with scenarios {
+  set_time_limit(120s)
+  (altitude, release, message) = each(
+    ("500", `{"within_orbits": 30, "states": []}`, `-: "release.states": needs 1 to 100 states`),
+    (
+      "500",
+      `{"within_orbits": 1001, "states": [{}]}`,
+      `-: "release.within_orbits": must be 1 to 1000`,
+    ),
+    (
+      "1e100",
+      `{"within_orbits": 1, "states": [{"turning_deg_s": [0, 0, 1]}]}`,
+      "the satellite wobbles too fast to calculate with. Check the units.",
+    ),
+  )
+
+  box = """
+    \{
+      "altitude_km": {altitude}, "densities_kg_m3": [0], "release": {release},
+      "camera": \{"direction": [0, 0, 1], "max_error_deg": 10},
+      "boxes": [\{"size_m": [0.2, 0.1, 0.34], "mass_kg": 6}]
+    }
+    """
+
+  with_tool(() => { expect run_command("-", input: box) == refusal(message) })
+}

@@ -3,7 +3,8 @@ import math { tau }
 import ./advice { best_aim, holds_still, passes_within }
 import ./description { Camera, Description }
 import ./study { Study, Survey }
-import ./wording { balance_table, degrees, indented_table, number }
+import ./trial { flights_made, flights_settled }
+import ./wording { balance_table, degrees, flight_table, indented_table, number }
 
 spec fn has_stable(surveys: [Survey], beyond_degrees: F64) -> Bool {
   any survey in surveys {
@@ -26,11 +27,16 @@ pub fn Report.new(satellite: Description, studies: [Study]) -> Report {
   claim result.has_recommendation == has_passing_design(satellite, studies)
 
   // It lists the balances of the design that's recommended, or else of the closest.
-  claim result.sections.size == count + if studies.size > 1 { 4 } else { 3 }
+  claim result.sections.size
+    == count + (if studies.size > 1 { 4 } else { 3 }) + (if featured.was_flown() { 1 } else { 0 })
   claim result.sections[0] == overview(satellite, featured)
   claim every i, survey in featured.surveys { result.sections[i + 1] == balances(survey) }
   claim if studies.size > 1 {
     result.sections[count + 1] == comparison(satellite, studies, advised?.choice)
+  }
+
+  claim if featured.was_flown() {
+    result.sections[result.sections.size - 3] == flights(satellite, featured)
   }
 
   // It ends with the verdict on that same design, and that design's warning.
@@ -59,6 +65,8 @@ pub fn Report.new(satellite: Description, studies: [Study]) -> Report {
   if studies.size > 1 {
     sections.push(comparison(satellite, studies, recommendation?.choice))
   }
+
+  if shown.was_flown() { sections.push(flights(satellite, shown)) }
 
   if recommendation is some(chosen) {
     sections += [endorsement(shown, chosen.worst_error, camera), warning(chosen.traps)]
@@ -98,32 +106,33 @@ fn balances(survey: Survey) -> Text {
 
 fn comparison(satellite: Description, studies: [Study], choice: Size?) -> Text {
   claim any indented_table(cells, _) returned table {
-    result.ends_with(table) and cells.size == studies.size + 1 and every i, study in studies {
-      cells[i + 1] == design_row(study, satellite.camera, choice == i)
-    }
+    result.ends_with(table)
+      and cells.size == studies.size + 1
+      and every i, study in studies { cells[i + 1] == design_row(satellite, study, choice == i) }
   }
 
   var heading = List<Text>()
   if satellite.boom is not none { heading.push("boom m") }
   if satellite.trim is not none { heading.push("trim kg") }
   heading += satellite.densities_kg_m3.map(number)
+  if satellite.releases() is not none { heading.push("settled") }
   numeric = heading.size
 
   var rows: List<List<Text>> = [heading + ["verdict", "stable upside down"]]
-  for index, study in studies {
-    rows.push(design_row(study, satellite.camera, choice == index))
-  }
+  for index, study in studies { rows.push(design_row(satellite, study, choice == index)) }
 
   "Designs tried, with the camera error of the best stable balance at each density\n"
     + indented_table(rows, numeric)
 }
 
-fn design_row(study: Study, camera: Camera, is_chosen: Bool) -> List<Text> {
+fn design_row(satellite: Description, study: Study, is_chosen: Bool) -> List<Text> {
   claim result.size >= 2 and {
     verdict = result[result.size - 2]
     (verdict == "recommended") == is_chosen
-      and (verdict == "passes") == (not is_chosen and passes_within(study, camera.max_error_deg))
-      and (verdict == "fails") == (not is_chosen and not passes_within(study, camera.max_error_deg))
+      and (verdict == "passes")
+        == (not is_chosen and passes_within(study, satellite.camera.max_error_deg))
+      and (verdict == "fails")
+        == (not is_chosen and not passes_within(study, satellite.camera.max_error_deg))
   }
 
   claim result.last() == if has_stable(study.surveys, 90) { "yes" } else { "no" }
@@ -133,16 +142,33 @@ fn design_row(study: Study, camera: Camera, is_chosen: Bool) -> List<Text> {
     row.push(best_aim(survey, 180).map(best => degrees(best.aim_error)) else "none")
   }
 
-  passes = advice.score(study, camera.max_error_deg) is not none
+  if satellite.releases() is not none { row.push(tally(study)) }
+
+  passes = advice.score(study, satellite.camera.max_error_deg) is not none
   row.push(if is_chosen { "recommended" } else if passes { "passes" } else { "fails" })
   row.push(if can_flip(study.surveys) { "yes" } else { "no" })
   row
+}
+
+fn tally(study: Study) -> Text {
+  if study.was_flown() {
+    "{flights_settled(study.trials)} of {flights_made(study.trials)}"
+  } else {
+    "-"
+  }
 }
 
 fn can_flip(surveys: [Survey]) -> Bool {
   surveys.any(survey => {
     survey.balances.any(balance => balance.stability.is_stable() and balance.is_upside_down())
   })
+}
+
+fn flights(satellite: Description, shown: Study) -> Text {
+  claim result.ends_with(flight_table(shown.trials))
+
+  release = satellite.releases() else panic("only a release is flown")
+  "Releases, with {wording.orbit_count(release.within_orbits)} to settle\n{flight_table(shown.trials)}"
 }
 
 fn endorsement(chosen: Study, worst_error: F64, camera: Camera) -> Text {

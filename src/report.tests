@@ -1,9 +1,11 @@
 // Reads the printed report back, and compares it with the rules as README.md and NOTES.md give
 // them.
-import ./description { Design }
+import ./description { Design, Release, State }
+import ./outcome { Outcome, Swing }
 import ./samples { facing }
 import ./stability { Stability }
 import ./study { Balance }
+import ./trial { Trial }
 
 const described = description.parse("""
   \{
@@ -41,7 +43,7 @@ data Found { aim: Aim, kind: Kind }
 type Tried = [List<Found>; 2]
 type Designs = List<Tried> where 1 <= it.size <= 4
 
-fn report_on(designs: [Tried]) -> Report {
+fn studies_of(designs: [Tried]) -> List<Study> {
   var studies = List<Study>()
   for length, tried in designs {
     surveys = List.filled_by(2, index => Survey {
@@ -57,7 +59,7 @@ fn report_on(designs: [Tried]) -> Report {
     studies.push(Study { design: Design { boom_length: F64(length), trim_mass: 0.5 }, surveys })
   }
 
-  Report(described, studies)
+  studies
 }
 
 const no_aim = 999
@@ -102,14 +104,14 @@ fn paragraph(text: Str, title: Str) -> List<Text> {
 }
 
 fn expect_true_report(designs: [Tried]) {
-  report = report_on(designs)
+  report = Report(described, studies_of(designs))
   text = report.text()
   ranks = designs.map(rank)
   winner = ranks.find(ranks.sorted()[0]) else panic("it's one of them")
   (shown, passes) = (designs[winner], worst(designs[winner]) <= 10)
   name = "a boom of {winner} m and a trim of 0.5 kg"
 
-  expect report.has_recommendation == passes
+  expect report.has_recommendation == passes and not text.contains("Releases")
   expect text.starts_with("Balances of {name}\n")
   for index, found in shown {
     listed = paragraph(text, "At {index + 1}e-10 kg/m³: {found.size} balance")
@@ -173,5 +175,110 @@ test "it's true of every pair of designs that have nothing stable at one density
   expect_true_report(List.filled_by(2, _ => {
     held: List<Found> = [Found { aim: each(Aim.all), kind: each(Kind.stable, Kind.drifts) }]
     if each(false, true) { [held, []] } else { [[], held] }
+  }))
+}
+
+table Ending | outcome: Outcome                                 | cells: Str {
+  at_once    | :settles(0, Swing { widest: 9.5, at_end: 0.49 }) | "10° 0° settles after 0 orbits"
+  soon       | :settles(1, Swing { widest: 28.4, at_end: 2.5 }) | "28° 3° settles after 1 orbit"
+  late       | :settles(1000, Swing { widest: 90, at_end: 10 }) | "90° 10° settles after 1000 orbits"
+  swinging   | :never_settles(Swing { widest: 40, at_end: 11 }) | "40° 11° doesn't settle"
+  tumbling   | :turns_over(1020)                                | "- - turns over in orbit 1020"
+}
+
+// A design's stable balance at each of two densities, and how its two flights there would end.
+data Released { aims: [Aim; 2], endings: [[Ending; 2]; 2] }
+
+type ReleasedDesigns = List<Released> where 1 <= it.size <= 4
+
+fn Released.tried(self) -> Tried {
+  [[Found { aim: @aims[0], kind: :stable }], [Found { aim: @aims[1], kind: :stable }]]
+}
+
+fn Released.is_flown(self) -> Bool { worst(@tried()) <= 10 }
+
+fn Released.settled(self) -> Int {
+  @endings.sum(pair => pair.count(ending => ending.cells.contains("settles after")))
+}
+
+fn report_with_releases(designs: [Released]) -> Report {
+  var studies = studies_of(designs.map(design => design.tried()))
+  for index, design in designs {
+    if not design.is_flown() { continue }
+    studies[index].trials = List.filled_by(2, at => Trial {
+      density: described.densities_kg_m3[at],
+      outcomes: design.endings[at].map(ending => ending.outcome),
+    })
+  }
+
+  release = Release { within_orbits: 1000, states: [State {}, State {}] }
+  Report(Description { ..described, release: some(some(release)) }, studies)
+}
+
+fn expect_true_report_of_releases(designs: [Released]) {
+  report = report_with_releases(designs)
+  text = report.text()
+  flown = List.filled_by(designs.size, index => index).filter(index => designs[index].is_flown())
+  winner = flown.min_by(index => (-designs[index].settled(), worst(designs[index].tried()), index))
+  passes = winner is some(index) and designs[index].settled() == 4
+  expect report.has_recommendation == passes
+
+  if designs.size > 1 {
+    table = paragraph(text, "Designs tried")
+    expect table[1] == "boom m trim kg 1e-10 2e-10 settled verdict stable upside down"
+    for index, design in designs {
+      cells = if not design.is_flown() {
+        "- fails"
+      } else if design.settled() < 4 {
+        "{design.settled()} of 4 fails"
+      } else if winner == index {
+        "4 of 4 recommended"
+      } else {
+        "4 of 4 passes"
+      }
+
+      expect table[2 + index].contains("° {cells} ")
+    }
+  }
+
+  shown = winner else {
+    unreleased = Report(described, studies_of(designs.map(design => design.tried())))
+    expect report.sections.filter(part => not part.starts_with("Designs tried"))
+      == unreleased.sections.filter(part => not part.starts_with("Designs tried"))
+    return
+  }
+
+  var rows: List<Text> = [
+    "Releases, with 1000 orbits to settle",
+    "density release widest at the end outcome",
+  ]
+  for at, pair in designs[shown].endings {
+    for index, ending in pair { rows.push("{at + 1}e-10 {index + 1} {ending.cells}") }
+  }
+
+  name = "a boom of {shown} m and a trim of 0.5 kg"
+  [flights, verdict, _] = report.sections.last_items(3) else panic("there are more")
+  expect text.starts_with("Balances of {name}\n") and paragraph(flights, "Releases") == rows
+  if passes {
+    expect verdict.starts_with("Recommended: {name}\n")
+  } else {
+    expect verdict
+      == "Nothing is recommended: no design that aims well enough settles from every release.\n"
+        + if designs.size > 1 { "The closest is {name}.\n" } else { "" }
+  }
+}
+
+test "with releases, the report says what the rules give" (designs: ReleasedDesigns) {
+  expect_true_report_of_releases(designs)
+}
+
+test "it does for every three designs that aim and settle well or badly" {
+  set_time_limit(120s)
+  expect_true_report_of_releases(List.filled_by(3, _ => Released {
+    aims: [:exact, each(Aim.exact, Aim.at_limit, Aim.off)],
+    endings: [
+      [:soon, each(Ending.late, Ending.swinging)],
+      [each(Ending.at_once, Ending.tumbling), :soon],
+    ],
   }))
 }

@@ -5,8 +5,10 @@ import ./advice { holds_still }
 import ./attitude { Attitude }
 import ./description { Design }
 import ./geometry { Vector }
+import ./outcome { Outcome }
 import ./stability { Stability }
 import ./study { Balance, Survey }
+import ./trial { Trial }
 
 // Up to six digits, with no trailing zeros.
 pub fn number(x: F64) -> Text { printf.format_double(x, 'g', 6) }
@@ -14,6 +16,10 @@ pub fn number(x: F64) -> Text { printf.format_double(x, 'g', 6) }
 pub fn degrees(angle: F64) -> Text { "{angle.to_fixed(2)}°" }
 
 pub fn density(kg_m3: F64) -> Text { "{number(kg_m3)} kg/m³" }
+
+pub fn orbit_count(count: Int) -> Text {
+  if count == 1 { "1 orbit" } else { "{count} orbits" }
+}
 
 pub fn design(choice: Design) -> Text {
   match (choice.boom_length, choice.trim_mass) {
@@ -107,4 +113,54 @@ pub fn balance_table(surveys: [Survey]) -> Text {
   }
 
   indented_table(rows, 7)
+}
+
+fn whole_degrees(angle: F64) -> Text { "{angle.round().to_fixed(0)}°" }
+
+fn outcome_words(ending: Outcome) -> Text {
+  claim result.starts_with("settles") == (ending is :settles(_, _))
+  claim result.starts_with("turns over") == (ending is :turns_over(_))
+
+  match ending {
+    :turns_over(orbit) => "turns over in orbit {orbit}"
+    :never_settles(_) => "doesn't settle"
+    :settles(orbits, _) => "settles after {orbit_count(orbits)}"
+  }
+}
+
+fn flight_row(kg_m3: F64, index: Size, ending: Outcome) -> List<Text> {
+  claim result.size == 5 and result[0] == number(kg_m3) and result[4] == outcome_words(ending)
+
+  (widest, at_end): (Text, Text) = match ending {
+    :turns_over(_) => ("-", "-")
+    :never_settles(swing) | :settles(_, swing) =>
+      (whole_degrees(swing.widest), whole_degrees(swing.at_end))
+  }
+
+  [number(kg_m3), "{index + 1}", widest, at_end, outcome_words(ending)]
+}
+
+pub fn flight_table(trials: [Trial]) -> Text {
+  // There's a row for each flight, and only a heading besides.
+  claim any indented_table(cells, _) returned table {
+    table == result
+      and cells.size == 1 + trials.sum(trial => trial.outcomes.size)
+      and every trial in trials {
+        every index, ending in trial.outcomes {
+          cells.has(flight_row(trial.density, index, ending))
+        }
+      }
+  }
+
+  var rows: List<List<Text>> = [["density", "release", "widest", "at the end", "outcome"]]
+  for trial in trials {
+    for index, ending in trial.outcomes { rows.push(flight_row(trial.density, index, ending)) }
+  }
+
+  prove rows.size == 1 + trials.sum(trial => trial.outcomes.size)
+  prove every trial in trials {
+    every index, ending in trial.outcomes { rows.has(flight_row(trial.density, index, ending)) }
+  }
+
+  indented_table(rows, 4)
 }
