@@ -5,6 +5,7 @@ import ./description
 import ./report { Report, has_passing_design }
 import ./search
 import ./study
+import ./watch
 
 const most_starts = 1_000_000
 
@@ -36,8 +37,9 @@ fn complain(message: Str) -> u8 { io.report(2, "satpoint: {system.unquoted_line(
 claim never uses programs
 claim never uses files except [files.read]
 
-// Nothing is searched outside a study.
+// Nothing is searched or flown outside a study.
 claim never uses search.find_rests except [study.study_all]
+claim never uses watch.widest_errors except [study.study_all]
 
 // No study begins in air that's too thick to orbit in, or with too many designs or starts.
 claim before study.study_all(studied, starts) {

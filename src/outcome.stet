@@ -12,11 +12,28 @@ pub type Outcome =
   | never_settles(swing: Swing)
   | settles(after_orbits: Size, swing: Swing)
 
+pub spec fn stays_within(errors: [F64], degrees: F64) -> Bool {
+  every error in errors { not (error > degrees) }
+}
+
 pub fn Outcome.of(errors: [F64], max_error: F64) -> Outcome {
+  claim (result is :turns_over(_)) == not stays_within(errors, 90)
+  claim if result is :turns_over(orbit) {
+    1 <= orbit <= errors.size and errors[orbit - 1] > 90 and stays_within(errors[..orbit - 1], 90)
+  }
+
+  claim (result is :settles(_, _))
+    == (stays_within(errors, 90) and stays_within(errors.last_items(20), max_error))
+  claim if result is :settles(orbits, _) {
+    orbits <= errors.size
+      and stays_within(errors[orbits..], max_error)
+      and (orbits == 0 or errors[orbits - 1] > max_error)
+  }
+
   if errors.find_where(error => error > 90) is some(index) { return :turns_over(index + 1) }
 
   swing = Swing { widest: largest(errors), at_end: largest(errors.last_items(last_orbits)) }
-  if swing.at_end > max_error { return :never_settles(swing) }
+  if errors.last_items(last_orbits).any(error => error > max_error) { return :never_settles(swing) }
 
   last_over = errors.find_last_where(error => error > max_error)
   :settles(if last_over is some(index) { index + 1 } else { 0 }, swing)

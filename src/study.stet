@@ -1,6 +1,6 @@
 // The balances of each design, and its flights from the releases, at each density of air.
 import parallel
-import ./advice
+import ./advice { always_aims_within, always_settles }
 import ./attitude { Attitude }
 import ./description { Description, Design }
 import ./geometry { Vector }
@@ -8,7 +8,7 @@ import ./nudge
 import ./search { find_rests }
 import ./settling { Rest }
 import ./stability { Stability, assess }
-import ./trial { Trial, fly_all }
+import ./trial { Trial, flies_all, fly_all, is_safe_everywhere }
 import ./twist { Model, OutOfRange }
 
 pub data Balance {
@@ -76,6 +76,7 @@ spec fn is_listed_as(rest: Rest, balance: Balance) -> Bool {
 
 // These are just the balances that the search returns, in its order, and each is judged well.
 spec fn lists_all(model: Model, camera: Vector, starts: [Attitude], balances: [Balance]) -> Bool {
+  opaque
   rests = find_rests(model, camera, starts)
   balances.size == rests.size
     and (every i, balance in balances {
@@ -90,6 +91,18 @@ spec fn is_studied_well(satellite: Description, starts: [Attitude], study: Study
         and Model(satellite.body(study.design), satellite.conditions(survey.density)) returns model
         and lists_all(model, satellite.camera.axis(), starts, survey.balances)
     })
+}
+
+// A design is flown just if there are releases and its balances pass. It then counts as settling
+// just if it's safe from every one of them, at every density.
+spec fn is_flown_well(satellite: Description, study: Study) -> Bool {
+  if satellite.releases() is some(release)
+      and always_aims_within(study, satellite.camera.max_error_deg) {
+    flies_all(satellite, study.design, release, study.trials)
+      and always_settles(study) == is_safe_everywhere(satellite, study.design, release)
+  } else {
+    study.trials.is_empty()
+  }
 }
 
 fn judge(model: Model, camera: Vector, rest: Rest) -> Balance {
@@ -132,6 +145,8 @@ pub fn Study.new(satellite: Description, design: Design, starts: [Attitude]) -> 
     identical(result.design, design) and is_studied_well(satellite, starts, result)
   }
 
+  claim if succeeds { is_flown_well(satellite, result) }
+
   body = satellite.body(design)
   var surveys = List<Survey>()
   for density in satellite.densities_kg_m3 {
@@ -140,6 +155,7 @@ pub fn Study.new(satellite: Description, design: Design, starts: [Attitude]) -> 
   }
 
   var study = Study { design, surveys }
+  prove is_studied_well(satellite, starts, study)
   if satellite.releases() is some(release)
       and advice.worst_error(study, satellite.camera.max_error_deg) is not none {
     study.trials = fly_all(satellite, design, release)
@@ -153,6 +169,10 @@ pub fn study_all(satellite: Description, starts: [Attitude]) -> List<Study> {
     result.size == satellite.designs().size and every i, study in result {
       identical(study.design, satellite.designs()[i]) and is_studied_well(satellite, starts, study)
     }
+  }
+
+  claim if succeeds {
+    every study in result { is_flown_well(satellite, study) }
   }
 
   parallel.map(satellite.designs(), design => Study(satellite, design, starts))

@@ -1,7 +1,7 @@
 // A design's flights from the team's releases.
 import parallel
-import ./description { Description, Design, Release }
-import ./outcome { Outcome, last_orbits }
+import ./description { Description, Design, Release, State }
+import ./outcome { Outcome, last_orbits, stays_within }
 import ./twist { Model, OutOfRange }
 import ./watch { widest_errors }
 
@@ -14,18 +14,93 @@ pub fn flights_settled(trials: [Trial]) -> Int {
   trials.sum(trial => trial.outcomes.count(ending => ending is :settles(_, _)))
 }
 
-fn Trial.new(satellite: Description, design: Design, release: Release, density: F64) -> Trial {
-  model = Model(satellite.body(design), satellite.conditions(density))
-  outcomes = parallel.map(release.states, state => {
-    (start, orbits) = (state.motion(satellite.orbit()), release.within_orbits + last_orbits)
-    errors =
-      widest_errors(model, satellite.camera.axis(), start, orbits) else fail OutOfRange.wobble
-    Outcome.of(errors, satellite.camera.max_error_deg)
-  })
+// The widest errors of the flight from one state, or none if it's given up.
+spec fn errors_from(
+  satellite: Description,
+  model: Model,
+  release: Release,
+  state: State,
+) -> List<F64>? {
+  start = state.motion(satellite.orbit())
+  widest_errors(model, satellite.camera.axis(), start, release.within_orbits + 20)
+}
 
+// The harm is a flight that stops short, turns over, or is off target after its time is up.
+spec fn is_safe(errors: [F64], release: Release, max_error: F64) -> Bool {
+  errors.size == release.within_orbits + 20
+    and stays_within(errors, 90)
+    and stays_within(errors[release.within_orbits..], max_error)
+}
+
+spec fn ends_as(
+  satellite: Description,
+  model: Model,
+  release: Release,
+  state: State,
+  ending: Outcome,
+) -> Bool {
+  errors_from(satellite, model, release, state) is some(errors)
+    and identical(ending, Outcome.of(errors, satellite.camera.max_error_deg))
+    and (ending is :settles(_, _)) == is_safe(errors, release, satellite.camera.max_error_deg)
+}
+
+spec fn Trial.is_flown(self, satellite: Description, design: Design, release: Release) -> Bool {
+  Model(satellite.body(design), satellite.conditions(@density)) returns model
+    and @outcomes.size == release.states.size
+    and every i, ending in @outcomes {
+      ends_as(satellite, model, release, release.states[i], ending)
+    }
+}
+
+// Every state is flown at every density, in their order.
+pub spec fn flies_all(
+  satellite: Description,
+  design: Design,
+  release: Release,
+  trials: [Trial],
+) -> Bool {
+  trials.size == satellite.densities_kg_m3.size and every i, trial in trials {
+    identical(trial.density, satellite.densities_kg_m3[i])
+      and trial.is_flown(satellite, design, release)
+  }
+}
+
+pub spec fn is_safe_everywhere(satellite: Description, design: Design, release: Release) -> Bool {
+  every density in satellite.densities_kg_m3 {
+    Model(satellite.body(design), satellite.conditions(density)) returns model
+      and every state in release.states {
+        errors_from(satellite, model, release, state) is some(errors)
+          and is_safe(errors, release, satellite.camera.max_error_deg)
+      }
+  }
+}
+
+fn fly(satellite: Description, model: Model, release: Release, state: State) -> Outcome {
+  claim fails == (errors_from(satellite, model, release, state) is none)
+  claim if succeeds { ends_as(satellite, model, release, state, result) }
+
+  (start, orbits) = (state.motion(satellite.orbit()), release.within_orbits + last_orbits)
+  errors = widest_errors(model, satellite.camera.axis(), start, orbits) else fail OutOfRange.wobble
+  Outcome.of(errors, satellite.camera.max_error_deg)
+}
+
+fn Trial.new(satellite: Description, design: Design, release: Release, density: F64) -> Trial {
+  claim if succeeds {
+    identical(result.density, density) and result.is_flown(satellite, design, release)
+  }
+
+  model = Model(satellite.body(design), satellite.conditions(density))
+  outcomes = parallel.map(release.states, state => fly(satellite, model, release, state))
   Trial { density, outcomes }
 }
 
 pub fn fly_all(satellite: Description, design: Design, release: Release) -> List<Trial> {
+  claim if succeeds { flies_all(satellite, design, release, result) }
+  claim if succeeds {
+    is_safe_everywhere(satellite, design, release) == every trial in result {
+      every ending in trial.outcomes { ending is :settles(_, _) }
+    }
+  }
+
   parallel.map(satellite.densities_kg_m3, density => Trial(satellite, design, release, density))
 }

@@ -25,12 +25,53 @@ data Lap { end: Progress, widest: F64 }
 // This has the sign of the camera error's rate of change.
 fn rise(now: Motion, camera: Vector) -> F64 { now.turning.dot(now.attitude.down().cross(camera)) }
 
+// The motion at the end of a step, the step's length, and the time that's then left in the orbit.
+spec data Stop { motion: Motion, step: F64, left: F64 }
+spec data Path { stops: List<Stop> }
+
+// Each step starts where the last one ended, has an estimated error of at most 0.00003°, and takes
+// just its own length off the orbit.
+spec fn Path.is_flown(self, model: Model, start: Motion) -> Bool {
+  @stops.size > 0
+    and identical(@stops[0].motion, start)
+    and @stops[0].left == tau
+    and every i in 1..@stops.size {
+      (from, to) = (@stops[i - 1], @stops[i])
+      estimate = from.motion.estimate(model, model.slope(start.attitude), to.step)
+      identical(to.motion, estimate.corrected())
+        and not (estimate.turn.length() > 0.00003.to_radians())
+        and identical(to.left, from.left - to.step)
+    }
+}
+
+spec fn Path.is_within(self, camera: Vector, degrees: F64) -> Bool {
+  every stop in @stops { not (stop.motion.attitude.aim_error(camera) > degrees) }
+}
+
+// No step ends further off than the lap's widest, and only turning over cuts the orbit short.
+spec fn Lap.is_flown(self, model: Model, camera: Vector, start: Motion) -> Bool {
+  opaque
+  any path: Path {
+    path.is_flown(model, start)
+      and path.is_within(camera, @widest)
+      and identical(path.stops[path.stops.size - 1].motion, @end.motion)
+      and (@widest > 90 or path.stops[path.stops.size - 1].left == 0)
+  }
+}
+
 // Stops early if the satellite turns over. Returns none if it runs out of steps.
 fn fly_orbit(model: Model, camera: Vector, start: Progress) -> Lap? {
+  claim if result is some(lap) { lap.is_flown(model, camera, start.motion) }
+
   slope = model.slope(start.motion.attitude)
   var now = start.motion, step = start.step, steps_left = start.steps_left
   var left = tau, widest = now.attitude.aim_error(camera)
+  spec var flown = Path { stops: [Stop { motion: now, step: 0, left }] }
   while left != 0 and not (widest > 90) {
+    invariant flown.is_flown(model, start.motion) and flown.is_within(camera, widest)
+    invariant identical(flown.stops[flown.stops.size - 1].motion, now)
+    invariant identical(flown.stops[flown.stops.size - 1].left, left)
+
     if steps_left == 0 { return none }
     steps_left -= 1
 
@@ -51,12 +92,24 @@ fn fly_orbit(model: Model, camera: Vector, start: Progress) -> Lap? {
 
       now = next
       left -= time
+      spec flown = Path { stops: flown.stops + [Stop { motion: now, step: time, left }] }
+      prove flown.is_flown(model, start.motion)
     }
 
     step = time * (0.8 * (tolerance / error).cbrt()).clamp(0.2, 2)
   }
 
   Lap { end: Progress { motion: now, step, steps_left }, widest }
+}
+
+spec data Flight { laps: List<Lap> }
+
+// Each orbit starts where the last one ended, and `errors` has the widest of each.
+spec fn Flight.gives(self, model: Model, camera: Vector, start: Motion, errors: [F64]) -> Bool {
+  @laps.size == errors.size and every i, lap in @laps {
+    identical(lap.widest, errors[i])
+      and lap.is_flown(model, camera, if i == 0 { start } else { @laps[i - 1].end.motion })
+  }
 }
 
 // Returns the largest camera error in each orbit, in degrees. The list ends early if one is over
@@ -68,6 +121,15 @@ pub fn widest_errors(
   orbits: Size,
   limit: Size = most_steps,
 ) -> List<F64>? {
+  claim if result is some(errors) {
+    any flight: Flight { flight.gives(model, camera, start, errors) }
+  }
+
+  // It's flown for the whole time, unless it turns over.
+  claim if result is some(errors) {
+    errors.size == orbits or any error in errors { error > 90 }
+  }
+
   if not (start.turning.length() < fastest_turning) { return none }
 
   // A step that's far longer than damping takes to stop the turning would miss it, and show no
@@ -75,9 +137,18 @@ pub fn widest_errors(
   step = 1e-6 / (1 + model.damping / model.inertia.determinant())
   var progress = Progress { motion: start, step, steps_left: limit }
   var errors = List<F64>()
-  for _ in 0..orbits {
+  spec var flown = Flight { laps: [] }
+  for orbit in 0..orbits {
+    invariant errors.size == orbit and flown.gives(model, camera, start, errors)
+    invariant identical(
+      progress.motion,
+      if orbit == 0 { start } else { flown.laps[orbit - 1].end.motion },
+    )
+
     lap = try fly_orbit(model, camera, progress)
     errors.push(lap.widest)
+    spec flown = Flight { laps: flown.laps + [lap] }
+    prove flown.gives(model, camera, start, errors)
     if lap.widest > 90 { break }
     progress = lap.end
   }
