@@ -73,6 +73,16 @@ expect_text out 'Recommended: a trim of 0 kg'
 others=$(grep -c ' passes ' out)
 [ "$others" = 9999 ] || { echo "$others other designs passed, not 9999"; exit 1; }
 
+# The most releases for the most orbits. With no damping, each swings as wide at the end as it began.
+states=$(seq -f '{"yaw_pitch_roll_deg": [0, %g.25, 0]}' -s , 0 99)
+plain_box '"release": {"within_orbits": 1000, "states": ['"$states"']},' > released.json
+expect_exit 1 released.json
+expect_text out 'Releases, with 1000 orbits to settle'
+expect_text out '        0       10      9°          9°  settles after 0 orbits'
+expect_text out "        0       11     10°         10°  doesn't settle"
+expect_text out "        0       90     89°         89°  doesn't settle"
+expect_text out '        0      100       -           -  turns over in orbit 1'
+
 # A report that's lost is an error, and not a verdict.
 if [ -w /dev/full ]; then
   code=0
