@@ -1,4 +1,5 @@
 // The team's description of its satellite, as it's written in JSON, and the designs that it allows.
+import arrays
 import json { Json }
 import vectors { vec3 }
 import extra/space { Quat }
@@ -93,7 +94,8 @@ pub data State {
 
 // A flight's unit of time is a radian of the orbit.
 pub fn State.motion(self, orbit: Orbit) -> Motion {
-  [yaw, pitch, roll] = @yaw_pitch_roll_deg
+  // Whole turns are dropped first, since a huge angle would overflow on its way to radians.
+  [yaw, pitch, roll] = arrays.map(@yaw_pitch_roll_deg, angle => angle % 360)
   [x, y, z] = @turning_deg_s
   Motion {
     attitude: Attitude { rotation: yaw_pitch_roll(yaw, pitch, roll) },

@@ -151,7 +151,7 @@ test "a state's angles are a balance's, and its turning is in orbits' worth, or 
   release = satellite.releases() else panic("it has one")
   [still, moving] = release.states.map(state => state.motion(satellite.orbit())) else panic("two")
   expect still == Motion { attitude: facing(0, 0, 0), turning: origin }
-  expect moving.attitude == facing(10, 20, 400)
+  expect moving.attitude == facing(10, 20, 40)
 
   // This orbit takes 5,553.6 seconds.
   expect is_near(moving.turning, vec3(10.0, -10.0, 0.5) * (5553.6 / 360), 0.01)

@@ -43,3 +43,9 @@ test "a flight that can't be finished is an error" {
   release = `{"within_orbits": 1, "states": [{}, {"turning_deg_s": [0, 0, 10]}]}`
   expect outcomes_of(cube.replace("400", "1e150"), as_described, release) fails OutOfRange.wobble
 }
+
+test "a state's angles may be of any size" {
+  angles = each("[1e308, 0, 0]", "[-1.7e308, 3.6e20, -720]")
+  release = "\{\"within_orbits\": 1, \"states\": [\{\"yaw_pitch_roll_deg\": {angles}}]}"
+  expect outcomes_of(cube, as_described, release)[0][0] is :settles(0, swing) and swing.widest == 0
+}
