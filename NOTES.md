@@ -1,7 +1,9 @@
 # Notes
 
 ## Open questions about the spec
-None.
+- **Should a flight that's given up end the run, if its design has already failed another flight?**
+  It does, as the ticket says. Long flights make that likelier than for the nudge: with no damping, a
+  40 g dart at 1e-9 kg/m³ gets through its nudge, but not 1,000 orbits from 2° off.
 
 ## Rules that must always hold
 1. In every listed balance, gravity, drag and the orbit's turning really leave no net twist.
@@ -53,6 +55,11 @@ None.
 - A flight that turns over ends there, since which way up it then lands is luck. A release that
   starts upside down turns over in orbit 1, and an error of exactly 90° or `max_error_deg` isn't over.
 - The moment between two orbits belongs to both.
+- `"release": null` is an error, though a null `boom` or `trim` is left out, since it would skip the
+  flights unnoticed. `within_orbits` is written as a `count` is, with no point or exponent.
+- A release's angles may be of any size. A release that turns 10¹² times as fast as its orbit can't
+  be flown, and is an error.
+- In the table of flights, half a degree rounds up.
 - If nothing is recommended and designs were flown, the report shows the flown one with the most
   flights that settle, then the best aim at its worst density, and then the first.
 - If none was flown either, it shows the design that passes at the most densities. Of those, it's the

@@ -3,7 +3,8 @@
 Will a small satellite point its camera at Earth without motors? Describe it as boxes and flat
 panels, and `satpoint` finds the orientations in which gravity, drag and the orbit's turning put no
 net twist on it. It tests each against small disturbances and a nudge of 1°, and picks the boom
-length or trim mass that aims the camera best.
+length or trim mass that aims the camera best. If you list the ways that it may be let go, it also
+flies each design from those, to see whether it gets there.
 
     stet build
     tmp/main examples/boom.json
@@ -28,6 +29,7 @@ The file is JSON, and [examples/](examples) has two to start from. Positions and
 | `panels` | The same, with one side of 0, as in `[0.3, 0, 0.2]` |
 | `boom` (optional) | A square rod with a point mass at its tip: `root_m`, `direction`, `width_m`, `kg_per_m`, `tip_mass_kg`, and the `length_m` to try |
 | `trim` (optional) | A point mass: its `position_m`, and the `mass_kg` to try |
+| `release` (optional) | The `states` that it may be let go in, and `within_orbits`, the time that it has to settle. See [Releases](#releases) |
 | `drag_coefficient` | 2.2 if it's left out |
 | `damping_n_m_s` | The twist that resists turning, for each radian a second. 0 if it's left out |
 
@@ -71,6 +73,10 @@ stable one that's upside down. That's mostly in thick air, so confirm a final de
 `--starts`, which may be 1,000,000 at most. The examples take about a second on four cores, and one
 design of 100 parts at three densities can take a minute.
 
+**The search can mislead for a satellite that's very light for its air,** though such a file is
+accepted. At 1e-9 kg/m³, the box in cases/plain-box.json rightly gets 24 balances at 4 kg, 4 of them
+stable. At 40 g it gets 20, none stable, and no upside-down warning.
+
 A flight takes longer the faster the satellite wobbles, and the more parts it has. With little
 damping, a few parts that weigh 40 g take some seconds at 1e-9 kg/m³, and lighter ones up to a minute
 or two. A flight of more than about 600,000 swings is given up, and the run ends with an error.
@@ -78,6 +84,42 @@ or two. A flight of more than about 600,000 swings is given up, and the run ends
 The satellite is rigid, and Earth is a sphere with still air. Air pushes straight back on the first
 surface that it meets, so parts shade each other, and there's no lift. Sunlight and magnetism are
 left out.
+
+## Releases
+
+    "release": {"within_orbits": 100, "states": [
+      {"yaw_pitch_roll_deg": [0, 30, 0], "turning_deg_s": [0.02, 0, 0]}]}
+
+`within_orbits` is a whole number from 1 to 1000, and there are 1 to 100 `states`. A state's angles
+mean what a balance's do. Its turning is relative to the orbit, right-handed about the satellite's
+own x, y and z, each from -10 to 10. Either is all zeros if it's left out.
+
+Each design whose balances pass is flown from every state, at every density, with its damping, for
+`within_orbits` orbits and then 20 more. The camera error is watched from the very start, and the
+outcome is the first of these that applies. Orbits count from 1.
+
+- **turns over in orbit N:** the error exceeds 90°. That's final, since which way up it lands is luck.
+- **doesn't settle:** it exceeds `max_error_deg` during the last 20 orbits.
+- **settles after N orbits:** N is the last orbit in which it exceeds `max_error_deg`, or 0.
+
+A design then passes only if all of its flights settle. The table of designs counts them under
+`settled`, with `-` for a design that wasn't flown. If designs were flown and none passes, the one
+shown has the most flights that settle, and then the best aim. Its flights come before the verdict:
+
+    Releases, with 30 orbits to settle
+      density  release  widest  at the end  outcome
+        1e-13        1     28°          3°  settles after 13 orbits
+        1e-13        2       -           -  turns over in orbit 1
+
+`widest` is the largest camera error of the whole flight, and `at the end` that of the last 20 orbits.
+
+**Only the listed states are tried, and for only that long.** Another release, or a longer flight,
+may still turn over. **A chaotic flight, or one near a line, can go either way,** so try a few states
+close to each one that matters.
+
+One boom of the example, flown from 100 states for 1,000 orbits at its three densities, takes about
+45 seconds on four cores. A flight is given up after 20 million steps, as a nudge's is, and the run
+ends with an error. A light satellite with no damping can get there in thick air.
 
 ## What's proved, and what's tested
 
@@ -106,16 +148,24 @@ tested.** They cover runs that finish, and don't rule out a crash or a needless 
 - **The nudge.** A balance that isn't upside down is called stable only if its calculated flight
   started at rest from the nudge, ran all 200 orbits, and was within 10° at the end of every step. It
   topples only if a step ended further off.
+- **Releases.** A design is flown just if there are releases and its balances pass, and then from
+  every state at every density. A flight settles only if it ran all of its orbits, each from where
+  the last ended, and no step ended more than 90° off, or beyond the camera's limit in the last 20.
+  Its outcome and its N follow from the widest error that was recorded for each orbit. That those
+  catch a swing's top inside a step, and are no wider than the flight, is only tested. So are the
+  limits on `release`, and the motion that a state's numbers stand for.
 - **The choice.** A design is recommended only if it has a stable balance within the camera's limit
-  at every density. If any design passes, one is recommended, and no other aims better at its own
-  worst density. If none does, the one shown passes at the most densities, then is stable at the
-  most, and then aims best at the worst of those. The first design wins a tie.
+  at every density, and all of its flights settle. If any design passes on both, one is recommended,
+  and no other that passes aims better at its own worst density. If none does, the one shown has
+  balances that pass at the most densities, then is stable at the most, then has the most flights
+  that settle, and then aims best at its worst stable density. The first design wins a tie.
 - **The report.** Its lists, its verdict and its warning are all of that one design. The lists have a
   row for each balance, which says "stable" just if it is. The warning has a row for each stable
-  balance that's off target, and its first line says "upside down" just if one of them is. The table
-  of designs has the right verdict and the right yes or no for each. That table's numbers, the
-  overview's, the counts, the reasons for a refusal, the spelling of numbers and angles, and the
-  layout of rows are only tested.
+  balance that's off target, and its first line says "upside down" just if one of them is. If the
+  design was flown, each flight has a row, which says "settles" or "turns over" just if it does. The
+  table of designs has the right verdict and the right yes or no for each. That table's numbers, the
+  flights', the overview's, the counts, the reasons for a refusal, the spelling of numbers and
+  angles, and the order and layout of rows are only tested.
 - **The command.** It prints that whole report and nothing else, and exits with 0 if a design passes
   and 1 if none does. A file that's refused, a design that can't be calculated, or a failed write
   gives 2, unless a closed pipe ends the run first.
@@ -132,6 +182,7 @@ so that part is held to a tighter bound.
 | Mass, inertia and outlines | Formulas, and a grid of rays |
 | The growth of small disturbances | The textbook chart, and simulated flights |
 | The nudged flight | A plainer method that uses the same twists. Drawn satellites' verdicts agree up to 1e-9 kg/m³, and one dart's stray agrees to 1% in air up to 100 times thicker |
+| The flights from releases | That same method, to 0.05° over five orbits. A pendulum's energy for 1,020 orbits, a steady spin and a damped one |
 | That the search finds every balance | Known answers, and a count that has to cancel |
-| The report's text | A plain model of the rules, and eight whole reports |
+| The report's text | A plain model of the rules, and fourteen whole reports |
 | Reading the file, and giving up on a flight | Examples, and runs of the built program |
