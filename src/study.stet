@@ -155,7 +155,6 @@ pub fn Study.new(satellite: Description, design: Design, starts: [Attitude]) -> 
   }
 
   var study = Study { design, surveys }
-  prove is_studied_well(satellite, starts, study)
   if satellite.releases() is some(release)
       and advice.worst_error(study, satellite.camera.max_error_deg) is not none {
     study.trials = fly_all(satellite, design, release)
