@@ -1,5 +1,4 @@
 // The team's description of its satellite, as it's written in JSON, and the designs that it allows.
-import arrays
 import json { Json }
 import vectors { vec3 }
 import extra/space { Quat }
@@ -95,10 +94,10 @@ pub data State {
 // A flight's unit of time is a radian of the orbit.
 pub fn State.motion(self, orbit: Orbit) -> Motion {
   // Whole turns are dropped first, since a huge angle would overflow on its way to radians.
-  [yaw, pitch, roll] = arrays.map(@yaw_pitch_roll_deg, angle => angle % 360)
+  angles = @yaw_pitch_roll_deg.map(angle => angle % 360)
   [x, y, z] = @turning_deg_s
   Motion {
-    attitude: Attitude { rotation: yaw_pitch_roll(yaw, pitch, roll) },
+    attitude: Attitude { rotation: yaw_pitch_roll(angles[0], angles[1], angles[2]) },
     turning: vec3(x.to_radians(), y.to_radians(), z.to_radians()) / orbit.rate(),
   }
 }
