@@ -1,14 +1,17 @@
 # Notes
 
 ## Open questions about the spec
-- **Should a flight that's given up end the run, if its design has already failed another flight?**
-  It does, as the ticket says. Long flights make that likelier than for the nudge: with no damping, a
-  40 g dart at 1e-9 kg/m³ gets through its nudge, but not 1,000 orbits from 2° off.
+- **May `--rows` leave an upside-down balance out of the warning?** It doesn't. The ticket for
+  `--rows` cuts each table of balances to N rows, and doesn't exempt the warning. But SPEC.md and
+  rule 6 say that these balances are always reported, and a bare "and 4 more" doesn't say that they're
+  upside down, or at which density. So the warning can have more than N rows: with `--rows 2`, the
+  boom example's keeps all 6.
 
 ## Rules that must always hold
 1. In every listed balance, gravity, drag and the orbit's turning really leave no net twist.
 2. No rotation is listed twice, and none that was found is left out, except that one balance stands
-   for a whole continuous family.
+   for a whole continuous family. With `--rows`, being counted in a table's last line takes the place
+   of being listed.
 3. A balance isn't called stable if a small disturbance of it grows, or if the 1° nudge in README.md
    topples it. One that survives the nudge keeps its verdict, and so does one that's upside down.
 4. A design is recommended only if it has a stable balance that aims the camera well enough at every
@@ -16,11 +19,15 @@
 5. If any design that was tried passes, on both its balances and its releases, one is recommended,
    and none that passes aims better.
 6. Every stable upside-down balance that was found for the design that's shown is reported beside
-   it.
-7. Nothing is searched or reported for a file or a `--starts` that's beyond a limit in README.md.
+   it. Each has its own row in the warning, whatever `--rows` is.
+7. Nothing is searched or reported for a file, a `--starts` or a `--rows` that's beyond a limit in
+   README.md.
 8. No design is recommended unless it settles from every listed release, at every listed density,
    without ever turning over.
 9. Without `release`, nothing is flown but the nudges, and the report says nothing of releases.
+10. `--rows` never changes which design is shown, any verdict, or the exit code.
+11. In each table of balances, the rows shown and the count after them add up to the rows that it has
+    without `--rows`. Without it, no row is left out.
 
 ## Other rules
 - Each density is judged by itself, so the suitable balance needn't be the same one at each.
@@ -43,7 +50,8 @@
   has none about the direction of flight, so there it's gravity's, or 10⁻⁵ of drag's if that's more.
   That holds even near the line, where the answer is ragged.
 - A flight that can't be finished in 20 million steps, from a nudge or a release, is an error, since
-  any verdict would be a guess. It ends the whole run, even if another design passes.
+  any verdict would be a guess. It ends the whole run, even if another design passes, or its own
+  design has already failed another flight.
 - A balance gets just the one nudge, though a nudge about another axis may topple one that survives.
 - The search keeps its 1,024 starts. Of 1,809 drawn satellites in thick air, 10,000 starts found more
   stable balances for 29. None of those gained a recommendation, and none that was recommended had
