@@ -2,6 +2,7 @@ import cli
 import io
 import system
 import ./description
+import ./excerpt { RowLimit, most_rows }
 import ./report { Report, has_passing_design }
 import ./search
 import ./study
@@ -18,14 +19,18 @@ data Options {
   file: cli.FileOrDash,
   // orientations to search from, besides the 24 that are square to the orbit
   starts: Starts = 1000,
+  // show only the first N rows of each table of balances, and count the rest
+  rows: RowLimit?,
 }
 
-Options is cli.Cli { file as "FILE", starts as "--starts N" }
+Options is cli.Cli { file as "FILE", starts as "--starts N", rows as "--rows N" }
 
 // A number that's too large for an Int is only called out of range, so it's told the limit here.
 fn with_limit(e: cli.Error) -> cli.Error {
   if e.reason is :invalid and e.name == "--starts" {
     cli.invalid("satpoint", "--starts must be 0 to {most_starts}")
+  } else if e.reason is :invalid | :bad_number and e.name == "--rows" {
+    cli.invalid("satpoint", "--rows must be a whole number from 1 to {most_rows}")
   } else {
     e
   }
@@ -70,8 +75,9 @@ fn main() -> u8 {
     if io.with_stdout failed {
       result == 2
     } else {
-      io.printed() == Report(studied, results).sections.join("\n").bytes
-        and result == if has_passing_design(studied, results) { 0 } else { 1 }
+      (every cli.read<Options>(_, _, _, _, _) returned given {
+        io.printed() == Report(studied, results, given.rows).sections.join("\n").bytes
+      }) and result == if has_passing_design(studied, results) { 0 } else { 1 }
     }
   }
 
@@ -88,7 +94,7 @@ fn main() -> u8 {
     return complain("{e.message}. Check the units.")
   }
 
-  report = Report(satellite, studies)
+  report = Report(satellite, studies, options.rows)
   io.with_stdout(print => print(report.text())) catch e {
     return complain("the output is incomplete: {e}")
   }

@@ -330,3 +330,38 @@ test "a release that's out of bounds, or too fast to follow, gets no report" wit
 
   with_tool(() => { expect run_command("-", input: box) == refusal(message) })
 }
+
+test "--rows shortens the tables of balances, and no others" with scenarios {
+  set_time_limit(120s)
+  (name, command, exit_code) = each(
+    ("rows-boom", "- --rows 4", u8(0)),
+    ("rows-families", "--rows 1 - --starts 2000", 1),
+    ("rows-all-but-one", "- --rows 23", 0),
+    ("rows-all", "- --rows 24", 0),
+    ("rows-all", "- --rows 1000", 0),
+    ("rows-all", "-", 0),
+    ("rows-release", "- --rows 2", 0),
+  )
+
+  with_tool(() => {
+    expect run_command(command, input: case_file("{name}.json"))
+      == CommandResult { exit_code, stdout: case_file("{name}.txt") }
+  })
+}
+
+test "--rows has to be a whole number from 1 to 1000" with scenarios {
+  set_time_limit(120s)
+  rows = each("0", "1001", "-1", "2.5", "2.0", "1e2", "two", "", "99999999999999999999999")
+  with_tool(() => {
+    expect run_command("- --rows={rows}", input: plain_box_in("0"))
+      == refusal("--rows must be a whole number from 1 to 1000 (see --help)")
+  })
+}
+
+test "the help describes --rows" with scenarios {
+  with_tool(() => {
+    expect run_command("--help").stdout.lines().any(line => {
+      line.contains("--rows N") and line.contains("first N rows") and line.contains("1 to 1000)")
+    })
+  })
+}

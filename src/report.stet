@@ -2,9 +2,10 @@
 import math { tau }
 import ./advice { best_aim, holds_still, passes_within }
 import ./description { Camera, Description }
+import ./excerpt { RowLimit }
 import ./study { Study, Survey }
 import ./trial { flights_made, flights_settled }
-import ./wording { balance_table, degrees, flight_table, indented_table, number }
+import ./wording { balance_table, degrees, flight_table, indented_table, number, short_table }
 
 spec fn has_stable(surveys: [Survey], beyond_degrees: F64) -> Bool {
   any survey in surveys {
@@ -20,7 +21,7 @@ pub data Report { sections: List<Text>, has_recommendation: Bool }
 
 pub fn Report.text(self) -> Text { @sections.join("\n") }
 
-pub fn Report.new(satellite: Description, studies: [Study]) -> Report {
+pub fn Report.new(satellite: Description, studies: [Study], limit: RowLimit? = none) -> Report {
   spec advised = advice.recommend(studies, satellite.camera)
   spec featured = studies[advised?.choice else advice.closest(studies, satellite.camera) else 0]
   spec count = featured.surveys.size
@@ -30,7 +31,7 @@ pub fn Report.new(satellite: Description, studies: [Study]) -> Report {
   claim result.sections.size
     == count + (if studies.size > 1 { 4 } else { 3 }) + (if featured.was_flown() { 1 } else { 0 })
   claim result.sections[0] == overview(satellite, featured)
-  claim every i, survey in featured.surveys { result.sections[i + 1] == balances(survey) }
+  claim every i, survey in featured.surveys { result.sections[i + 1] == balances(survey, limit) }
   claim if studies.size > 1 {
     result.sections[count + 1] == comparison(satellite, studies, advised?.choice)
   }
@@ -61,7 +62,7 @@ pub fn Report.new(satellite: Description, studies: [Study]) -> Report {
   shown = studies[position else panic("there's always a design")]
 
   var sections: List<Text> = [overview(satellite, shown)]
-  for survey in shown.surveys { sections.push(balances(survey)) }
+  for survey in shown.surveys { sections.push(balances(survey, limit)) }
   if studies.size > 1 {
     sections.push(comparison(satellite, studies, recommendation?.choice))
   }
@@ -95,13 +96,14 @@ fn overview(satellite: Description, shown: Study) -> Text {
   )
 }
 
-fn balances(survey: Survey) -> Text {
+fn balances(survey: Survey, limit: RowLimit?) -> Text {
   claim result.starts_with("At {wording.density(survey.density)}: ")
-  claim result.ends_with(balance_table([survey]))
+  claim result.ends_with(short_table([excerpt.of_list(survey, limit)], [survey]))
 
   count = survey.balances.size.with_noun("balance", "balances")
   stable = survey.balances.count(balance => balance.stability.is_stable())
-  "At {wording.density(survey.density)}: {count}, {stable} stable\n{balance_table([survey])}"
+  table = short_table([excerpt.of_list(survey, limit)], [survey])
+  "At {wording.density(survey.density)}: {count}, {stable} stable\n{table}"
 }
 
 fn comparison(satellite: Description, studies: [Study], choice: Size?) -> Text {

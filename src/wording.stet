@@ -4,6 +4,7 @@ import unicode
 import ./advice { holds_still }
 import ./attitude { Attitude }
 import ./description { Design }
+import ./excerpt { row_count }
 import ./geometry { Vector }
 import ./outcome { Outcome }
 import ./stability { Stability }
@@ -113,6 +114,12 @@ pub fn balance_table(surveys: [Survey]) -> Text {
   }
 
   indented_table(rows, 7)
+}
+
+// A table of the balances that are `shown`, and a line that counts the rest of the `whole`.
+pub fn short_table(shown: [Survey], whole: [Survey]) -> Text {
+  left_out = row_count(whole) - row_count(shown)
+  if left_out == 0 { balance_table(shown) } else { "{balance_table(shown)}  and {left_out} more\n" }
 }
 
 fn whole_degrees(angle: F64) -> Text { "{angle.round().to_fixed(0)}°" }
