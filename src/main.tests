@@ -336,6 +336,7 @@ test "--rows shortens the tables of balances, and no others" with scenarios {
   (name, command, exit_code) = each(
     ("rows-boom", "- --rows 4", u8(0)),
     ("rows-families", "--rows 1 - --starts 2000", 1),
+    ("rows-off-target", "- --rows 5", 1),  // The warning's five rows cover two densities.
     ("rows-all-but-one", "- --rows 23", 0),
     ("rows-all", "- --rows 24", 0),
     ("rows-all", "- --rows 1000", 0),
@@ -346,6 +347,22 @@ test "--rows shortens the tables of balances, and no others" with scenarios {
   with_tool(() => {
     expect run_command(command, input: case_file("{name}.json"))
       == CommandResult { exit_code, stdout: case_file("{name}.txt") }
+  })
+}
+
+test "--rows leaves no upside-down balance out of the warning" with scenarios {
+  set_time_limit(120s)
+  with_tool(() => {
+    result = run_command("- --rows 1", input: case_file("shelf.json"))
+    expect result.exit_code == 1 and result.stdout.ends_with("""
+      Warning: it could also settle upside down. These balances are stable too.
+        density  camera error      yaw   pitch     roll  down  ahead  disturbance
+          1e-12        90.00°    0.00°  90.00°    0.00°    -x     +z  stable
+          1e-12       177.86°    0.00°   2.14°  180.00°    -z     +x  stable, UPSIDE DOWN
+          1e-12       177.86°  180.00°  -2.14°  180.00°    -z     -x  stable, UPSIDE DOWN
+        and 1 more
+
+      """)
   })
 }
 

@@ -47,7 +47,7 @@ pub fn Report.new(satellite: Description, studies: [Study], limit: RowLimit? = n
     } else {
       refusal(featured, studies.size, satellite.camera)
     },
-    warning(advice.traps(featured, satellite.camera)),
+    warning(advice.traps(featured, satellite.camera), limit),
   ]
 
   // The harm: it can settle upside down, and the team isn't told.
@@ -70,9 +70,9 @@ pub fn Report.new(satellite: Description, studies: [Study], limit: RowLimit? = n
   if shown.was_flown() { sections.push(flights(satellite, shown)) }
 
   if recommendation is some(chosen) {
-    sections += [endorsement(shown, chosen.worst_error, camera), warning(chosen.traps)]
+    sections += [endorsement(shown, chosen.worst_error, camera), warning(chosen.traps, limit)]
   } else {
-    sections += [refusal(shown, studies.size, camera), warning(advice.traps(shown, camera))]
+    sections += [refusal(shown, studies.size, camera), warning(advice.traps(shown, camera), limit)]
   }
 
   Report { sections, has_recommendation: recommendation is not none }
@@ -229,14 +229,17 @@ fn shortfall(survey: Survey, camera: Camera) -> Text {
   }
 }
 
-fn warning(traps: [Survey]) -> Text {
+fn warning(traps: [Survey], limit: RowLimit?) -> Text {
   claim result.starts_with("Warning: it could also settle upside down") == has_stable(traps, 90)
-  claim if traps.any(survey => survey.balances.size > 0) { result.ends_with(balance_table(traps)) }
+  claim if traps.any(survey => survey.balances.size > 0) {
+    result.ends_with(short_table(excerpt.of_warning(traps, limit), traps))
+  }
 
   if traps.all(survey => survey.balances.is_empty()) {
     return "No stable balance was found that's upside down or off target.\n"
   }
 
   risk = if can_flip(traps) { "upside down" } else { "off target" }
-  "Warning: it could also settle {risk}. These balances are stable too.\n{balance_table(traps)}"
+  table = short_table(excerpt.of_warning(traps, limit), traps)
+  "Warning: it could also settle {risk}. These balances are stable too.\n{table}"
 }

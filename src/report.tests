@@ -178,6 +178,46 @@ test "it's true of every pair of designs that have nothing stable at one density
   }))
 }
 
+// Returns what a limit should leave of a list or a warning, with single spaces.
+fn shortened(section: Str, limit: Int) -> List<Text> {
+  lines = paragraph(section, "")
+  var kept = copy lines[..2]
+  for index, row in lines[2..] {
+    is_warned_of = section.starts_with("Warning") and row.contains("UPSIDE DOWN")
+    if index < limit or is_warned_of { kept.push(row) }
+  }
+
+  if kept.size < lines.size { kept.push("and {lines.size - kept.size} more") }
+  kept
+}
+
+fn expect_true_short_report(designs: [Tried], limit: RowLimit) {
+  studies = studies_of(designs)
+  (whole, short) = (Report(described, studies), Report(described, studies, limit))
+  expect short.has_recommendation == whole.has_recommendation
+  expect short.sections.size == whole.sections.size
+  for index, section in whole.sections {
+    can_shorten = section.starts_with("At ") or section.starts_with("Warning")
+    if can_shorten and section.lines().size > 2 + limit {
+      expect paragraph(short.sections[index], "") == shortened(section, limit)
+    } else {
+      expect short.sections[index] == section
+    }
+  }
+}
+
+test "a limit on rows only shortens the lists and the warning" (designs: Designs) {
+  expect_true_short_report(designs, each(1, 2, 3, 7, 1000))
+}
+
+test "it's so wherever the limit falls among the balances that are upside down" {
+  tried = List.filled_by(2, _ => {
+    List.filled_by(each(0..=3), _ => Found { aim: each(Aim.level, Aim.flipped), kind: :stable })
+  })
+
+  expect_true_short_report([[tried[0], tried[1]]], each(1, 2, 3, 4, 5, 6))
+}
+
 table Ending | outcome: Outcome                                 | cells: Str {
   at_once    | :settles(0, Swing { widest: 9.5, at_end: 0.49 }) | "10° 0° settles after 0 orbits"
   soon       | :settles(1, Swing { widest: 28.4, at_end: 2.5 }) | "28° 3° settles after 1 orbit"

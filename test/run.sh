@@ -73,6 +73,14 @@ expect_text out 'Recommended: a trim of 0 kg'
 others=$(grep -c ' passes ' out)
 [ "$others" = 9999 ] || { echo "$others other designs passed, not 9999"; exit 1; }
 
+# The most rows, in a warning that has more. At each density, the box has 4 stable balances at 90°.
+densities=$(seq -f '%ge-15' -s , 1 251)
+plain_box '"damping_n_m_s": 1,' | sed "s/\[0\]/[$densities]/; s/\[0, 0, 1\]/[1, 0, 0]/" > long.json
+expect_exit 1 long.json --starts 0 --rows 1000
+rows=$(sed -n '/^Warning/,$p' out | grep -c ' stable$')
+[ "$rows" = 1000 ] || { echo "the warning has $rows rows, not 1000"; exit 1; }
+expect_text out '  and 4 more'
+
 # The most releases for the most orbits. With no damping, each swings as wide at the end as it began.
 states=$(seq -f '{"yaw_pitch_roll_deg": [0, %g.25, 0]}' -s , 0 99)
 plain_box '"release": {"within_orbits": 1000, "states": ['"$states"']},' > released.json
