@@ -63,6 +63,7 @@ fn main() -> u8 {
     })
       and any cli.read<Options>(_, _, _, _, _) returned given {
         identical(starts, search.starting_attitudes(given.starts))
+          and (given.rows is not some(rows) or 1 <= rows <= 1000)
       }
   }
 

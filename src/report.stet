@@ -56,6 +56,12 @@ pub fn Report.new(satellite: Description, studies: [Study], limit: RowLimit? = n
       and last.starts_with("Warning: it could also settle upside down")
   }
 
+  // Or a limit on rows drops one of those balances from the warning.
+  claim advice.shows_every_upside_down(
+    excerpt.of_warning(advice.traps(featured, satellite.camera), limit),
+    featured,
+  )
+
   camera = satellite.camera
   recommendation = advice.recommend(studies, camera)
   position = recommendation?.choice else advice.closest(studies, camera)
@@ -239,7 +245,10 @@ fn warning(traps: [Survey], limit: RowLimit?) -> Text {
     return "No stable balance was found that's upside down or off target.\n"
   }
 
-  risk = if can_flip(traps) { "upside down" } else { "off target" }
   table = short_table(excerpt.of_warning(traps, limit), traps)
-  "Warning: it could also settle {risk}. These balances are stable too.\n{table}"
+  if can_flip(traps) {
+    "Warning: it could also settle upside down. These balances are stable too.\n{table}"
+  } else {
+    "Warning: it could also settle off target. These balances are stable too.\n{table}"
+  }
 }

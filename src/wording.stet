@@ -4,7 +4,7 @@ import unicode
 import ./advice { holds_still }
 import ./attitude { Attitude }
 import ./description { Design }
-import ./excerpt { row_count }
+import ./excerpt { row_count, rows_in }
 import ./geometry { Vector }
 import ./outcome { Outcome }
 import ./stability { Stability }
@@ -118,6 +118,15 @@ pub fn balance_table(surveys: [Survey]) -> Text {
 
 // A table of the balances that are `shown`, and a line that counts the rest of the `whole`.
 pub fn short_table(shown: [Survey], whole: [Survey]) -> Text {
+  proved require rows_in(shown) <= rows_in(whole)
+
+  // The rows and the count add up to the whole table's rows.
+  claim if rows_in(shown) == rows_in(whole) {
+    result == balance_table(shown)
+  } else {
+    result == "{balance_table(shown)}  and {rows_in(whole) - rows_in(shown)} more\n"
+  }
+
   left_out = row_count(whole) - row_count(shown)
   if left_out == 0 { balance_table(shown) } else { "{balance_table(shown)}  and {left_out} more\n" }
 }
