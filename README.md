@@ -9,6 +9,7 @@ flies each design from those, to see whether it gets there.
     stet build
     tmp/main examples/boom.json
     tmp/main examples/trim.json --starts 5000
+    tmp/main examples/boom.json --rows 2
 
 The report lists the chosen design's balances at each density, compares all the designs, and ends
 with the verdict and any stable balances that are upside down or off target. The exit code is 0 if a
@@ -85,6 +86,24 @@ The satellite is rigid, and Earth is a sphere with still air. Air pushes straigh
 surface that it meets, so parts shade each other, and there's no lift. Sunlight and magnetism are
 left out.
 
+## A shorter report
+
+With `--rows N`, each table of balances shows only its first N rows, and a last line counts any that
+are left out. N is a whole number from 1 to 1000, and anything else is an error.
+
+    At 5e-13 kg/m³: 24 balances, 4 stable
+      density  camera error      yaw   pitch   roll  down  ahead  disturbance
+        5e-13         6.77°  180.00°  -6.77°  0.00°    +z     -x  stable
+        5e-13         6.84°    0.00°   6.84°  0.00°    +z     +x  stable
+      and 22 more
+
+N is for the whole table, even the warning's, which covers every density. But **the warning keeps
+every stable upside-down balance,** so it can have more than N rows. The table under `Recommended`
+stays whole, and so do the tables of designs and of releases.
+
+A balance that's left out is still found and judged, and counts in its heading. The option never
+changes the design that's shown, a verdict or the exit code.
+
 ## Releases
 
     "release": {"within_orbits": 100, "states": [
@@ -129,9 +148,9 @@ tested.** They cover runs that finish, and don't rule out a crash or a needless 
 
 **Proved:**
 - **Limits.** Nothing is searched in air of more than 1e-9 kg/m³, or for more than 10,000 designs or
-  a `--starts` of more than 1,000,000. A file that's refused gets no report. That a run within the
-  limits is accepted, what a refusal says, and the output and exit code for a bad `--starts`, are
-  only tested.
+  a `--starts` of more than 1,000,000, or with a `--rows` outside 1 to 1000. A file that's refused
+  gets no report. That a run within the limits is accepted, what a refusal says, and the output and
+  exit code for a bad `--starts` or `--rows`, are only tested.
 - **Designs.** Every boom length is studied with every trim mass, at every listed density, and the
   choice is made from just those studies. That the values are evenly spaced and rising is only
   tested.
@@ -159,13 +178,18 @@ tested.** They cover runs that finish, and don't rule out a crash or a needless 
   and no other that passes aims better at its own worst density. If none does, the one shown has
   balances that pass at the most densities, then is stable at the most, then has the most flights
   that settle, and then aims best at its worst stable density. The first design wins a tie.
-- **The report.** Its lists, its verdict and its warning are all of that one design. The lists have a
-  row for each balance, which says "stable" just if it is. The warning has a row for each stable
-  balance that's off target, and its first line says "upside down" just if one of them is. If the
-  design was flown, each flight has a row, which says "settles" or "turns over" just if it does. The
-  table of designs has the right verdict and the right yes or no for each. That table's numbers, the
-  flights', the overview's, the counts, the reasons for a refusal, the spelling of numbers and
-  angles, and the order and layout of rows are only tested.
+- **The report.** Its lists, its verdict and its warning are all of that one design. Without
+  `--rows`, the lists have a row for each balance, and the warning has one for each stable balance
+  that's off target. A row says "stable" just if its balance is, and the warning's first line says
+  "upside down" just if a stable balance is. If the design was flown, each flight has a row, which
+  says "settles" or "turns over" just if it does. The table of designs has the right verdict and the
+  right yes or no for each. That table's numbers, the flights', the overview's, the headings' counts,
+  the reasons for a refusal, the spelling of numbers and angles, and the order and layout of rows are
+  only tested.
+- **A shorter report.** With `--rows N`, each list and the warning have rows for just their first N
+  balances, and the warning also for every later one that's upside down. If any are left out, a last
+  line gives their exact number. The design that's shown, the other sections and the exit code don't
+  depend on N. That the lists' headings don't either is only tested.
 - **The command.** It prints that whole report and nothing else, and exits with 0 if a design passes
   and 1 if none does. A file that's refused, a design that can't be calculated, or a failed write
   gives 2, unless a closed pipe ends the run first.
@@ -184,5 +208,5 @@ so that part is held to a tighter bound.
 | The nudged flight | A plainer method that uses the same twists. Drawn satellites' verdicts agree up to 1e-9 kg/m³, and one dart's stray agrees to 1% in air up to 100 times thicker |
 | The flights from releases | That same method, to 0.05° over five orbits. A pendulum's energy for 1,020 orbits, a steady spin and a damped one |
 | That the search finds every balance | Known answers, and a count that has to cancel |
-| The report's text | A plain model of the rules, and fourteen whole reports |
+| The report's text | A plain model of the rules, and twenty whole reports |
 | Reading the file, and giving up on a flight | Examples, and runs of the built program |
