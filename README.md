@@ -143,8 +143,9 @@ ends with an error. A light satellite with no damping can get there in thick air
 ## What's proved, and what's tested
 
 The proofs follow a run from the description that was read to the report and the exit code. They
-take the calculated twists, growth rates and steps of a flight as they come, so **the physics is only
-tested.** They cover runs that finish, and don't rule out a crash or a needless error.
+take the calculated masses, twists, camera errors, growth rates and steps of a flight as they come,
+so **the physics is only tested.** They cover runs that finish, and don't rule out a crash, a needless
+error or a long wait.
 
 **Proved:**
 - **Limits.** Nothing is searched in air of more than 1e-9 kg/m³, or for more than 10,000 designs or
@@ -154,19 +155,23 @@ tested.** They cover runs that finish, and don't rule out a crash or a needless 
 - **Designs.** Every boom length is studied with every trim mass, at every listed density, and the
   choice is made from just those studies. That the values are evenly spaced and rising is only
   tested.
-- **The search.** Each balance that a start leads to is kept, or else one that's the same rotation,
-  and so is the kept one's rolled-over twin, if that balances. Each of those is in its design's list,
-  or else a member of its family that aims no worse. Two balances are one family only if a chain of
-  walks links them, and no member of a family is stable. That a walk stays within a family, and that
-  a family is listed just once, are only tested.
+- **The search.** No balance that's found is lost. It's listed, or else the same rotation is, or a
+  member of its family that aims no worse. The same goes for its twin, half a turn about the direction
+  of flight, if that balances too. Two balances are one family only if the search walked between
+  them, perhaps by way of others, and no member of a family is called stable. That such a walk stays
+  within a family, and that a family is listed just once, are only tested.
 - **Repeats.** No list has two balances that are the same rotation, and that means within 0.01°, give
   or take 0.00002°. The angle holds for quaternions of length 1, and that they stay so is only tested.
-- **Verdicts.** Each balance's camera error is the one calculated for its own orientation. It isn't
-  called stable if a calculated disturbance grows on any of its eight sides. It keeps the verdict
-  that small disturbances gave it, unless it was stable, isn't upside down, and its flight strayed.
-- **The nudge.** A balance that isn't upside down is called stable only if its calculated flight
-  started at rest from the nudge, ran all 200 orbits, and was within 10° at the end of every step. It
-  topples only if a step ended further off.
+- **Verdicts.** Each balance's camera error is the one calculated for its own orientation. Small
+  disturbances are calculated on eight sides of it, since drag can differ from side to side, and it
+  isn't called stable if one grows on any side. Only the nudge can change the verdict that they give,
+  and only from stable to "topples". An upside-down balance always keeps its verdict.
+  **It isn't proved that every stable balance is called stable,** and one with a face edge on to the
+  air sometimes isn't ([REVIEWS.md](REVIEWS.md)). It then can't earn a recommendation or a warning.
+  Below, "stable" means called stable.
+- **The nudge.** A balance that isn't upside down is called stable only if it was nudged and flown for
+  all 200 orbits, and each step ended with a camera error within 10° of the balance's. It topples only
+  if a step ended further off. The nudge's size and axis are only tested.
 - **Releases.** A design is flown just if there are releases and its balances pass, and then from
   every state at every density. A flight settles only if it ran all of its orbits, each from where
   the last ended, and no step ended more than 90° off, or beyond the camera's limit in the last 20.
@@ -177,15 +182,17 @@ tested.** They cover runs that finish, and don't rule out a crash or a needless 
   at every density, and all of its flights settle. If any design passes on both, one is recommended,
   and no other that passes aims better at its own worst density. If none does, the one shown has
   balances that pass at the most densities, then is stable at the most, then has the most flights
-  that settle, and then aims best at its worst stable density. The first design wins a tie.
+  that settle, and then aims best at its worst stable density. The first design wins a tie. Counting
+  the flights that settle is only tested.
 - **The report.** Its lists, its verdict and its warning are all of that one design. Without
   `--rows`, the lists have a row for each balance, and the warning has one for each stable balance
-  that's off target. A row says "stable" just if its balance is, and the warning's first line says
-  "upside down" just if a stable balance is. If the design was flown, each flight has a row, which
-  says "settles" or "turns over" just if it does. The table of designs has the right verdict and the
-  right yes or no for each. That table's numbers, the flights', the overview's, the headings' counts,
-  the reasons for a refusal, the spelling of numbers and angles, and the order and layout of rows are
-  only tested.
+  that's off target. A row says "stable" just if its balance is, and the report warns that it could
+  settle upside down just if a stable balance is upside down. If the design was flown, each flight has
+  a row, which says "settles" or "turns over" just if it does. The table of designs has the right
+  verdict for each, and the right yes or no under `stable upside down`.
+  **The printed numbers are only tested,** even the recommended boom length and trim mass, and a
+  balance's angles and axes. So are the reasons for a refusal, the order of rows, and laying the rows
+  out as text.
 - **A shorter report.** With `--rows N`, each list and the warning have rows for just their first N
   balances, and the warning also for every later one that's upside down. If any are left out, a last
   line gives their exact number. The design that's shown, the other sections and the exit code don't
