@@ -81,3 +81,64 @@ README.md or NOTES.md names each of these. Each was seen, and could hurt a team.
 - **A design that any friction would topple is recommended.** A box of `[0.1, 0.21, 0.2]` and 4 kg, at
   500 km and 1e-12 kg/m³ with the camera on +z, exits with 0 on "stable until it loses energy". With
   damping of 1e-10 it's refused. No damping is the default.
+
+## 2027-01-09, a second look, of d7c3e33
+
+One bug was found, and it's about time, not a wrong answer. The code hasn't changed since the review
+above, so its bugs and gaps still stand.
+
+**Tried:**
+- 1,200 drawn symmetric satellites: darts, wings, crosses, sails and booms, most with damping. Nothing
+  crashed. All but the slowest were run again with their parts moved and reordered, and with 12,000
+  starts. No exit code changed. About 600 square boxes with a boom then gave the first gap below.
+- A new separate model. It flew 2,254 stable balances from tiny disturbances, and found none that
+  grows, though a few swing very slowly in yaw. It also flew from random attitudes, and the 1,419
+  flights that came to rest showed no missed or misjudged balance.
+- 1,611 releases against that model, with heavy damping and spins of up to 10° a second. 52 differed,
+  six of them in their kind of outcome. They look chaotic or right on a line, but I didn't trace each.
+  Undamped flights of 1,000 orbits in thick air showed no false settling.
+- One satellite as a box, as 40 slices, as 40 copies, and as six walls. The counts of balances agreed.
+- A byte order mark, UTF-16, a file cut short, two documents in one file, deep nesting, odd file
+  names, a full disk, and closed input and output. Each worked, or gave a clear error.
+
+### Bug 3: a sweep of booms takes minutes for a plain 3U CubeSat, with the default starts
+
+    {"altitude_km": 500, "densities_kg_m3": [1e-14, 3e-14, 1e-13], "damping_n_m_s": 1e-5,
+     "camera": {"direction": [0, 0, 1], "max_error_deg": 10},
+     "boxes": [{"size_m": [0.1, 0.1, 0.34], "mass_kg": 4}],
+     "boom": {"root_m": [0, 0, -0.17], "direction": [0, 0, -1], "width_m": 0.01, "kg_per_m": 0.02,
+              "tip_mass_kg": 0.1, "length_m": {"from": 0, "to": 4, "count": 201}}}
+
+**Right:** seconds. With a first side of 0.105 m, the same file takes 11 s. It has one box, in thin
+air, and 201 of the 10,000 designs that are allowed, so none of README.md's warnings on time applies.
+
+**It did:** 2 minutes 47 s, on all four cores. Like bug 2, it takes a square satellite, but it needs no
+`--starts`. So time this file too when bug 2 is mended.
+
+### More gaps for the owner to decide
+README.md or NOTES.md names each of these. Each was seen, and could hurt a team.
+
+- **The default search can refuse a good design.** NOTES.md keeps 1,024 starts since more had never
+  gained a recommendation, but 2 of those 600 boxes gained one. Take a box of `[0.5, 0.5, 0.6]` and
+  60 kg, with a boom of 2 m from `[0, 0, -0.3]` along -z (0.005 m wide, 0.03 kg/m, a tip of 0.05 kg), at
+  500 km and 1e-12 kg/m³, with damping of 1e-4 and the camera on +z, within 30°. It exits with 1, and
+  says "disturbances grow in every balance that's on target" and "No stable balance was found that's
+  upside down or off target". `--starts 2000` recommends it, at 16.99°. With 10,000 there are eight
+  stable balances, four of them upside down, and the separate model agreed on one of each kind.
+  Should the default be larger, or should a refusal suggest `--starts`?
+- **A release that sits on an unstable balance "settles", and earns a recommendation.** Take a box of
+  `[0.1, 0.2, 0.21]` and 5 kg, at 400 km and 1e-12 kg/m³, with damping of 1e-6 and the camera on +z,
+  within 10°. Give it 30 orbits and the one state `{}`, which is the default of all zeros. It "settles
+  after 0 orbits" and is recommended, though the same report says that this very orientation "doubles
+  in 0.36 orbits". With a yaw of 0.001° it turns over in orbit 7, in the separate model too. README.md
+  advises trying nearby states, but the report gives no hint. Should such a flight count as settling?
+- **A square satellite is refused in thin air for a longer boom, and passes with a shorter one.** In
+  bug 3's file, a boom of 2.22 m passes, and one of 2.3 m or 3 m fails, with no stable balance at
+  1e-14 kg/m³. The 3 m one is said to drift there, and is stable at both thicker densities. That's
+  the line of 10⁻⁸. Should a faint hold on yaw, which leaves the camera on target, rule a design out?
+- **A satellite of ordinary weight can have its flight given up.** README.md warns of light ones. Take
+  a box of `[0.2, 0.1, 0.34]` and 6 kg, and two panels of `[0.3, 0.1, 0]` and 0.1 kg at
+  `[-0.24, 0, ±0.22]`, pitched ±20°, at 400 km and 1e-9 kg/m³, with no damping and the camera on +z,
+  within 10°. Released at a pitch of 6° with 100 orbits, it's recommended. With 1,000, it runs for
+  2½ minutes and exits with 2, saying "wobbles too fast to calculate with. Check the units." The units
+  are right. Should the error name `within_orbits`?
