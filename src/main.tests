@@ -382,3 +382,17 @@ test "the help describes --rows" with scenarios {
     })
   })
 }
+
+test "a balance on a crease is stable if its disturbances stay small" with scenarios {
+  set_time_limit(120s)
+  (name, command) = each(
+    ("crease-two-panels", "-"),  // Its only stable balances are on a crease.
+    ("crease-damped", "- --rows 6"),
+    ("crease-undamped", "- --rows 6"),  // They don't die away, and the nudge topples two.
+  )
+
+  with_tool(() => {
+    expect run_command(command, input: case_file("{name}.json"))
+      == CommandResult { exit_code: 0, stdout: case_file("{name}.txt") }
+  })
+}
