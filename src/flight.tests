@@ -119,6 +119,48 @@ test "a satellite that's called stable on a crease stays put for a hundred orbit
   expect stray(model, rest.attitude, 100) < 10
 }
 
+// A CubeSat with one or two upright panels beside it. Its top mirrors its bottom, so it balances
+// with both edge on to the air, at a yaw that depends on the panels.
+fn random_paneled_box(edit rng: random.Rng) -> Body {
+  (length, height) = (uniform(edit rng, 0.1, 0.2), uniform(edit rng, 0.1, 0.3))
+  var parts: List<Block> = [block([length, 0.1, height], [0, 0, 0], 130 * length * height)]
+  for _ in 0..=rng.below(2) {
+    var size = [uniform(edit rng, 0.1, 0.3), uniform(edit rng, 0.1, 0.3), 0.2]
+    size[rng.below(2)] = 0
+    center = random_vector(edit rng, -0.15, 0.15)
+    parts.push(block(size, [center.x, center.y, 0], uniform(edit rng, 0.1, 0.3)))
+  }
+
+  Body(parts)
+}
+
+// On a crease, a nudge and its opposite meet different twists.
+fn strays_far(model: Model, balance: Attitude, orbits: F64) -> Bool {
+  [x_axis, -x_axis, y_axis, -y_axis, z_axis, -z_axis].any(axis => {
+    start = balance.turned(axis * nudge)
+    fly(model, start, orbits, now => balance.turn_to(now).length()) > 100 * nudge
+  })
+}
+
+test "on a crease too, a balance is said to double just if a small disturbance grows" {
+  set_time_limit(120s)
+  var rng = random.new(each(0..30))
+  damping = if rng.chance(0.5) { 0.0 } else { 10.0.pow(uniform(edit rng, -7.5, -6)) }
+  density = 10.0.pow(uniform(edit rng, -12.3, -11.3))
+  model = Model(random_paneled_box(edit rng), air(density, damping))
+  for rest in find_rests(model, z_axis, starting_attitudes(100)) {
+    match assess(model, rest) {
+      // The figure is that of the worst side, and the real growth can be slower.
+      :grows(doubling) if doubling < 10 => {
+        expect strays_far(model, rest.attitude, doubling * 12)
+          or strays_far(model, rest.attitude, 100)
+      }
+      :stable | :fragile => expect not strays_far(model, rest.attitude, 8)
+      else => {}
+    }
+  }
+}
+
 // Returns the most that the camera error differs from the balance's, in degrees, in the 200 orbits
 // after a turn of 1° about the axis midway between ahead, right and down.
 fn camera_stray(model: Model, camera: Vector, balance: Attitude) -> F64 {
