@@ -1,11 +1,11 @@
 # Notes
 
 ## Open questions about the spec
-- **May `--rows` leave an upside-down balance out of the warning?** It doesn't. The ticket for
-  `--rows` cuts each table of balances to N rows, and doesn't exempt the warning. But SPEC.md and
-  rule 6 say that these balances are always reported, and a bare "and 4 more" doesn't say that they're
-  upside down, or at which density. So the warning can have more than N rows: with `--rows 2`, the
-  boom example's keeps all 6.
+- **Should a disturbance that only wanders wider, over thousands of orbits, count as growing?** It
+  doesn't. The owner calls the undamped balances at yaw -102.13° and -77.87° in
+  cases/crease-undamped.txt stable. Their disturbances do stay within a few times their size for
+  1,000 orbits, but they're chaotic, and some are a hundred times as wide after 10,000. README.md
+  gives this limit, and rules 3 and 12 hold within it.
 
 ## Rules that must always hold
 1. In every listed balance, gravity, drag and the orbit's turning really leave no net twist.
@@ -28,6 +28,8 @@
 10. `--rows` never changes which design is shown, any verdict, or the exit code.
 11. In each table of balances, the rows shown and the count after them add up to the rows that it has
     without `--rows`. Without it, no row is left out.
+12. No balance is said to double, and so left out of a recommendation or a warning, unless a small
+    disturbance of it grows, within README.md's limit.
 
 ## Other rules
 - Each density is judged by itself, so the suitable balance needn't be the same one at each.
@@ -44,8 +46,11 @@
   the lighter trim.
 - A wobble that takes over 110,000 orbits to double can't be told from rounding, and doesn't count
   as growing. A steady fall counts however slow it is.
-- Where a face is edge on to the air, drag differs on either side. The balance is tested on eight
-  sides, and is stable only if it's stable on all of them.
+- Where a face is edge on to the air, the balance is tested on eight sides. If nothing grows on any,
+  it's stable with no flight of small disturbances. If nothing holds it on one, it isn't stable, and
+  it drifts unless it doubles.
+- A balance that only that flight shows to be stable is "stable until it loses energy" just if the
+  same flight, with a little more damping, doesn't show it.
 - A balance drifts if its weakest restoring twist is under 10⁻⁸ of the largest possible twist. Drag
   has none about the direction of flight, so there it's gravity's, or 10⁻⁵ of drag's if that's more.
   That holds even near the line, where the answer is ragged.

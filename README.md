@@ -56,6 +56,17 @@ down. It yaws about z, then pitches about its new y, and then rolls about its ne
 - **drifts:** nothing holds it about some axis, as when a satellite is perfectly square.
 - **one of a family:** its neighbors balance too, and of those found, the one that aims best is listed.
 
+Where a face is edge on to the air, drag differs from side to side, and a wobble that would grow on
+one side may be checked by another. So twelve very small disturbances are flown, for 1,000 orbits, or
+for ten of that side's doublings if that's longer. The balance is said to double only if one of them
+grows sixteenfold, or all are still widening at the end. N is then the worst side's figure, and the
+real growth can be slower. **Slow growth can't be told,** in two ways:
+- Nothing is flown if the worst side, or a steady fall on any side, takes over 1,000 orbits to double,
+  or if the flight would take over some 600,000 swings. The balance is still said to double, though it
+  may be stable.
+- A disturbance that takes more than about a quarter of the flight to double is missed, unless all
+  twelve widen. With no damping, a few wander wider like that over thousands of orbits.
+
 A hold of under 10⁻⁸ of the largest possible twist counts as none, and near that line the answer is
 ragged. A cube with a box at the tip of its boom lists some twenty families, and their number can
 change with `--starts`.
@@ -163,11 +174,11 @@ error or a long wait.
 - **Repeats.** No list has two balances that are the same rotation, and that means within 0.01°, give
   or take 0.00002°. The angle holds for quaternions of length 1, and that they stay so is only tested.
 - **Verdicts.** Each balance's camera error is the one calculated for its own orientation. Small
-  disturbances are calculated on eight sides of it, since drag can differ from side to side, and it
-  isn't called stable if one grows on any side. Only the nudge can change the verdict that they give,
-  and only from stable to "topples". An upside-down balance always keeps its verdict.
-  **It isn't proved that every stable balance is called stable,** and one with a face edge on to the
-  air sometimes isn't ([REVIEWS.md](REVIEWS.md)). It then can't earn a recommendation or a warning.
+  disturbances are calculated on eight sides of it, since drag can differ from side to side. If one
+  grows on any side, it's called stable only if a flight of 1,000 orbits or more saw its disturbances
+  stay small, and if a flight saw that, it isn't said to double. What that flight sees is only tested,
+  so **it isn't proved that every stable balance is called stable.** Only the nudge can change that
+  verdict, and only from stable to "topples". An upside-down balance always keeps its verdict.
   Below, "stable" means called stable.
 - **The nudge.** A balance that isn't upside down is called stable only if it was nudged and flown for
   all 200 orbits, and each step ended with a camera error within 10° of the balance's. It topples only
@@ -211,7 +222,7 @@ so that part is held to a tighter bound.
 |-|-|
 | The printed balances' twists and camera errors | Newton's law and thin sheets of air, with none of the program's physics |
 | Mass, inertia and outlines | Formulas, and a grid of rays |
-| The growth of small disturbances | The textbook chart, and simulated flights |
+| The growth of small disturbances | The textbook chart, and simulated flights, also of drawn satellites with a face edge on to the air |
 | The nudged flight | A plainer method that uses the same twists. Drawn satellites' verdicts agree up to 1e-9 kg/m³, and one dart's stray agrees to 1% in air up to 100 times thicker |
 | The flights from releases | That same method, to 0.05° over five orbits. A pendulum's energy for 1,020 orbits, a steady spin and a damped one |
 | That the search finds every balance | Known answers, and a count that has to cancel |

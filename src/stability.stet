@@ -1,6 +1,7 @@
 // Tests a balance against small disturbances.
 import math { tau }
 import ./attitude { Attitude }
+import ./disturbance
 import ./geometry { Matrix, matrix_of }
 import ./roots { Complex }
 import ./settling { Rest, is_loose }
@@ -22,6 +23,12 @@ const slowest_growth = 1e-6
 // A loose balance has rates of zero, which rounding moves much further than it moves the others.
 const slowest_loose_growth = 1e-3
 
+// On a crease, growth is checked by a flight that gives it time to double this often, and that
+// lasts from 1,000 to 10,000 orbits. Growth that needs longer is too slow to check.
+const doublings_flown = 10.0
+const shortest_flight = 1000.0
+const longest_flight = 10_000.0
+
 const trial_damping = 0.01     // as a share of the inertia
 const crease_clearance = 2e-5  // radians
 
@@ -38,21 +45,31 @@ fn slopes_around(model: Model, attitude: Attitude) -> List<Matrix> {
   })
 }
 
-// Returns the six rates s at which a small turn θ can vary as exp(st). Near a balance, Euler's
-// equations are inertia θ'' + coupling θ' = slope θ.
-fn rates(model: Model, attitude: Attitude, slope: Matrix, extra_damping: F64) -> List<Complex> {
+// Says whether the slopes differ by more than the errors in measuring them.
+fn has_crease(model: Model, slopes: [Matrix]) -> Bool {
+  slopes.any(slope => {
+    Matrix { x, y, z } = slope - slopes[0]
+    x.length() + y.length() + z.length() > 1e-7 * model.scale
+  })
+}
+
+// For a small turn θ from a balance, Euler's equations are inertia θ'' + coupling θ' = slope θ.
+fn coupling(model: Model, attitude: Attitude, extra_damping: F64) -> Matrix {
   inertia = model.inertia
   spin = -attitude.right()
-  coupling = matrix_of(turning => {
+  matrix_of(turning => {
     inertia.apply(spin.cross(turning))
       + turning.cross(inertia.apply(spin))
       + spin.cross(inertia.apply(turning))
       + turning * model.damping
       + inertia.apply(turning) * extra_damping
   })
+}
 
+// Returns the six rates s at which a small turn can vary as exp(st).
+fn rates(model: Model, attitude: Attitude, slope: Matrix, extra_damping: F64) -> List<Complex> {
   // This multiplies out the determinant of -slope + coupling s + inertia s².
-  terms = [-slope, coupling, inertia]
+  terms = [-slope, coupling(model, attitude, extra_damping), model.inertia]
   var coefficients = [0.0; 7]
   for i, a in terms {
     for j, b in terms {
@@ -73,19 +90,63 @@ fn is_growing(rate: Complex) -> Bool {
   rate.re > min(slowest_growth, rate.abs() / 100)
 }
 
+fn doubling_orbits(rate: Complex) -> F64 { 2.0.ln() / (tau * rate.re) }
+
+spec fn is_seen_to_stay_small(model: Model, attitude: Attitude, slopes: [Matrix]) -> Bool {
+  any orbits: F64 {
+    orbits >= 1000
+      and disturbance.stays_small(model, attitude, slopes, coupling(model, attitude, 0), orbits)
+  }
+}
+
+// `growing` are the rates that grow on some side of a balance. Says whether its disturbances are
+// seen to stay small all the same, as they can by crossing from side to side.
+fn is_false_alarm(model: Model, attitude: Attitude, slopes: [Matrix], growing: [Complex]) -> Bool {
+  claim if result { is_seen_to_stay_small(model, attitude, slopes) }
+
+  fastest = growing.max_by(rate => rate.re) else return false
+
+  // A steady fall can keep to one side, so each needs time to show, however slow it is.
+  var orbits = shortest_flight
+  for rate in growing {
+    invariant not (orbits < 1000)
+
+    if rate.re == fastest.re or rate.im.abs() <= rate.re {
+      orbits = max(orbits, doublings_flown * doubling_orbits(rate))
+    }
+  }
+
+  orbits <= longest_flight
+    and has_crease(model, slopes)
+    and disturbance.stays_small(model, attitude, slopes, coupling(model, attitude, 0), orbits)
+}
+
+spec fn has_growing_side(model: Model, attitude: Attitude) -> Bool {
+  any slope in slopes_around(model, attitude) {
+    any rate in rates(model, attitude, slope, 0) { is_growing(rate) }
+  }
+}
+
 pub fn assess(model: Model, rest: Rest) -> Stability {
   claim result is not :topples
 
   // So reducing a family to one member never drops a stable balance.
   claim if rest.is_loose { result is :drifts | :grows(_) }
 
-  // The harm: it's called stable, though a disturbance to one side grows or meets no twist.
+  // The harm: it's called stable, though a disturbance to one side meets no twist, or it grows on
+  // one side and no long flight has seen it stay small.
   claim if result is :stable | :fragile {
     every slope in slopes_around(model, rest.attitude) {
       not is_loose(model.relative_slope(rest.attitude, slope))
-        and (every rate in rates(model, rest.attitude, slope, 0) { not is_growing(rate) })
     }
   }
+
+  claim if result is :stable | :fragile and has_growing_side(model, rest.attitude) {
+    is_seen_to_stay_small(model, rest.attitude, slopes_around(model, rest.attitude))
+  }
+
+  // The other harm: it's said to double, though a flight saw its disturbances stay small.
+  claim if result is :grows(_) { disturbance.stays_small never returned true }
 
   slopes = slopes_around(model, rest.attitude)
   is_free =
@@ -94,12 +155,19 @@ pub fn assess(model: Model, rest: Rest) -> Stability {
     .flat_map(slope => rates(model, rest.attitude, slope, 0))
     .filter(rate => if is_free { rate.re > slowest_loose_growth } else { is_growing(rate) })
 
-  if growing.max_by(rate => rate.re) is some(fastest) {
-    return :grows(2.0.ln() / (tau * fastest.re))
+  if growing.max_by(rate => rate.re) is some(fastest)
+      and not is_false_alarm(model, rest.attitude, slopes, growing) {
+    return :grows(doubling_orbits(fastest))
   }
 
   if is_free { return :drifts }
 
   damped = slopes.flat_map(slope => rates(model, rest.attitude, slope, trial_damping))
-  if damped.any(is_growing) { :fragile } else { :stable }
+  if not damped.any(is_growing) { return :stable }
+  if growing.is_empty() { return :fragile }
+
+  // The sides have raised one false alarm, so what they say of a loss of energy is flown too.
+  draining = coupling(model, rest.attitude, trial_damping)
+  is_firm = disturbance.stays_small(model, rest.attitude, slopes, draining, shortest_flight)
+  if is_firm { :stable } else { :fragile }
 }

@@ -110,3 +110,53 @@ test "a dart has the same balances and verdicts however thick the air is" {
     }
   }
 }
+
+fn rest_near(model: Model, yaw: F64) -> Rest {
+  rests = find_rests(model, z_axis, starting_attitudes(200))
+  rests.max_by(rest => rest.attitude.closeness(facing(yaw, 0, 0))) else panic("it has a balance")
+}
+
+// Returns the verdict on the balance near `yaw`, and the soonest that one side's rates double.
+fn verdict_and_worst_side(blocks: [Block], density: F64, yaw: F64) -> (Stability, F64) {
+  model = Model(Body(blocks), air(density))
+  rest = rest_near(model, yaw)
+  sides =
+    slopes_around(model, rest.attitude).flat_map(slope => rates(model, rest.attitude, slope, 0))
+  (assess(model, rest), sides.filter(is_growing).map(doubling_orbits).min() else panic("one grows"))
+}
+
+// Its disturbances take some five times as long to double as that side's would.
+test "a balance that really doubles on a crease has the figure of its worst side" {
+  parts = [block([0.1, 0.34, 0.34], [0, 0, 0], 15.03), block([0.2, 0.3, 0], [0.05, 0.15, 0], 0.3)]
+  (found, worst) = verdict_and_worst_side(parts, 1e-12, 8.55)
+  expect found == :grows(worst) and worst.is_near(0.507, 0.001)
+}
+
+test "a side's growth is checked unless it takes over 1,000 orbits to double" {
+  set_time_limit(120s)
+  parts = [block([0.1, 0.2, 0.34], [0, 0, 0], 8.84), block([0.2, 0.2, 0], [-0.05, -0.15, 0], 0.3)]
+  (density, is_checked) = each((1e-13, true), (5e-14, true), (3e-14, false))
+  (found, worst) = verdict_and_worst_side(parts, density, 90)
+  expect (worst <= 1000) == is_checked
+  expect found == if is_checked { :stable } else { :grows(worst) }
+}
+
+test "after a false alarm, a balance needs to keep its energy just if damping would topple it" {
+  set_time_limit(120s)
+  slanted: List<Block> = [
+    block([0.155, 0.1, 0.231], [0, 0, 0], 4.65),
+    Block(vec3(0.0, 0.1226, 0.2), vec3(-0.079, -0.114, 0.0), facing(25, 0, 0).rotation, 0.17),
+  ]
+  near_cube: List<Block> = [
+    block([0.3, 0.3, 0.3], [0, 0, 0], 35.1),
+    block([0.1, 0, 0.1], [0.1, -0.1, 0], 0.3),
+    block([0, 0.2, 0.3], [0, -0.2, 0], 0.3),
+  ]
+
+  (parts, density, yaw, expected) =
+    each((slanted, 2.3e-12, 130.0, Stability.stable), (near_cube, 1e-11, -109.0, Stability.fragile))
+  expect verdict_and_worst_side(parts, density, yaw).0 == expected
+
+  damped = Model(Body(parts), air(density, 1e-5))
+  expect assess(damped, rest_near(damped, yaw)).is_stable() == (expected == :stable)
+}
