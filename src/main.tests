@@ -396,3 +396,12 @@ test "a balance on a crease is stable if its disturbances stay small" with scena
       == CommandResult { exit_code: 0, stdout: case_file("{name}.txt") }
   })
 }
+
+test "a release that sits on an unstable balance is judged by where it falls" with scenarios {
+  set_time_limit(120s)
+  (name, exit_code) = each(("release-on-a-point", u8(1)), ("release-falls-and-settles", 0))
+  with_tool(() => {
+    expect run_command("- --rows 4", input: case_file("{name}.json"))
+      == CommandResult { exit_code, stdout: case_file("{name}.txt") }
+  })
+}
