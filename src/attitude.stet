@@ -20,6 +20,11 @@ pub fn Attitude.turned(self, turn: Vector) -> Attitude {
   Attitude { rotation: rotation else panic("a turn is finite") }
 }
 
+// Turns it right-handed about the axis midway between ahead, right and down.
+pub fn Attitude.nudged(self, radians: F64) -> Attitude {
+  @turned((@ahead() + @right() + @down()) * (radians / 3.0.sqrt()))
+}
+
 // Returns the shortest turn from this attitude to the other.
 pub fn Attitude.turn_to(self, other: Attitude) -> Vector {
   @rotation.inverse().times(other.rotation).to_rotation_vector()

@@ -15,9 +15,7 @@ const tolerance = 1e-4
 
 const first_step = 1e-6
 
-fn nudged(balance: Attitude) -> Attitude {
-  balance.turned((balance.ahead() + balance.right() + balance.down()) * (nudge / 3.0.sqrt()))
-}
+fn nudged(balance: Attitude) -> Attitude { balance.nudged(nudge) }
 
 // The motion at the end of a step, the step's length, and the time that's then left to fly.
 spec data Stop { motion: Motion, step: F64, left: F64 }

@@ -1,6 +1,7 @@
 // A design's flights from the team's releases.
 import parallel
 import ./description { Description, Design, Release, State }
+import ./motion { Motion }
 import ./outcome { Outcome, last_orbits, stays_within }
 import ./twist { Model, OutOfRange }
 import ./watch { widest_errors }
@@ -14,14 +15,13 @@ pub fn flights_settled(trials: [Trial]) -> Int {
   trials.sum(trial => trial.outcomes.count(ending => ending is :settles(_, _)))
 }
 
-// The widest errors of the flight from one state, or none if it's given up.
+// The widest errors of one flight, or none if it's given up.
 spec fn errors_from(
   satellite: Description,
   model: Model,
   release: Release,
-  state: State,
+  start: Motion,
 ) -> List<F64>? {
-  start = state.motion(satellite.orbit())
   widest_errors(model, satellite.camera.axis(), start, release.within_orbits + 20)
 }
 
@@ -32,6 +32,28 @@ spec fn is_safe(errors: [F64], release: Release, max_error: F64) -> Bool {
     and stays_within(errors[release.within_orbits..], max_error)
 }
 
+spec fn is_safe_from(
+  satellite: Description,
+  model: Model,
+  release: Release,
+  start: Motion,
+) -> Bool {
+  errors_from(satellite, model, release, start) is some(errors)
+    and is_safe(errors, release, satellite.camera.max_error_deg)
+}
+
+// No release is exact, so it has to be safe from 0.01° beside its state too.
+spec fn is_safe_around(
+  satellite: Description,
+  model: Model,
+  release: Release,
+  state: State,
+) -> Bool {
+  start = state.motion(satellite.orbit())
+  aside = Motion { attitude: start.attitude.nudged(0.01.to_radians()), turning: start.turning }
+  is_safe_from(satellite, model, release, start) and is_safe_from(satellite, model, release, aside)
+}
+
 spec fn ends_as(
   satellite: Description,
   model: Model,
@@ -39,9 +61,9 @@ spec fn ends_as(
   state: State,
   ending: Outcome,
 ) -> Bool {
-  errors_from(satellite, model, release, state) is some(errors)
+  errors_from(satellite, model, release, state.motion(satellite.orbit())) is some(errors)
     and identical(ending, Outcome.of(errors, satellite.camera.max_error_deg))
-    and (ending is :settles(_, _)) == is_safe(errors, release, satellite.camera.max_error_deg)
+    and (ending is :settles(_, _)) == is_safe_around(satellite, model, release, state)
 }
 
 spec fn Trial.is_flown(self, satellite: Description, design: Design, release: Release) -> Bool {
@@ -68,15 +90,12 @@ pub spec fn flies_all(
 pub spec fn is_safe_everywhere(satellite: Description, design: Design, release: Release) -> Bool {
   every density in satellite.densities_kg_m3 {
     Model(satellite.body(design), satellite.conditions(density)) returns model
-      and every state in release.states {
-        errors_from(satellite, model, release, state) is some(errors)
-          and is_safe(errors, release, satellite.camera.max_error_deg)
-      }
+      and every state in release.states { is_safe_around(satellite, model, release, state) }
   }
 }
 
 fn fly(satellite: Description, model: Model, release: Release, state: State) -> Outcome {
-  claim fails == (errors_from(satellite, model, release, state) is none)
+  claim fails == (errors_from(satellite, model, release, state.motion(satellite.orbit())) is none)
   claim if succeeds { ends_as(satellite, model, release, state, result) }
 
   (start, orbits) = (state.motion(satellite.orbit()), release.within_orbits + last_orbits)
