@@ -22,8 +22,8 @@
    it. Each has its own row in the warning, whatever `--rows` is.
 7. Nothing is searched or reported for a file, a `--starts` or a `--rows` that's beyond a limit in
    README.md.
-8. No design is recommended unless it settles from every listed release, at every listed density,
-   without ever turning over.
+8. No design is recommended unless it settles both from every listed release and from 0.01° beside
+   it, at every listed density, without ever turning over.
 9. Without `release`, nothing is flown but the nudges, and the report says nothing of releases.
 10. `--rows` never changes which design is shown, any verdict, or the exit code.
 11. In each table of balances, the rows shown and the count after them add up to the rows that it has
@@ -54,9 +54,9 @@
 - A balance drifts if its weakest restoring twist is under 10⁻⁸ of the largest possible twist. Drag
   has none about the direction of flight, so there it's gravity's, or 10⁻⁵ of drag's if that's more.
   That holds even near the line, where the answer is ragged.
-- A flight that can't be finished in 20 million steps, from a nudge or a release, is an error, since
-  any verdict would be a guess. It ends the whole run, even if another design passes, or its own
-  design has already failed another flight.
+- A flight that can't be finished in 20 million steps, from a nudge, a release or beside one, is an
+  error, since any verdict would be a guess. It ends the whole run, even if another design passes, or
+  its own design has already failed another flight.
 - A balance gets just the one nudge, though a nudge about another axis may topple one that survives.
 - The search keeps its 1,024 starts. Of 1,809 drawn satellites in thick air, 10,000 starts found more
   stable balances for 29. None of those gained a recommendation, and none that was recommended had
@@ -67,6 +67,8 @@
   even if one has failed. The flights change no balance, no balance's verdict and no warning's rule.
 - A flight that turns over ends there, since which way up it then lands is luck. A release that
   starts upside down turns over in orbit 1, and an error of exactly 90° or `max_error_deg` isn't over.
+- A release's second flight keeps its `turning_deg_s`, about the satellite's own axes. The two
+  flights count as one.
 - The moment between two orbits belongs to both.
 - `"release": null` is an error, though a null `boom` or `trim` is left out, since it would skip the
   flights unnoticed. `within_orbits` is written as a `count` is, with no point or exponent.

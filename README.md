@@ -132,6 +132,10 @@ outcome is the first of these that applies. Orbits count from 1.
 - **doesn't settle:** it exceeds `max_error_deg` during the last 20 orbits.
 - **settles after N orbits:** N is the last orbit in which it exceeds `max_error_deg`, or 0.
 
+No real release is exact, so a flight that settles is flown once more, from its state turned 0.01°,
+right-handed, about the nudge's axis, with the same turning. If that flight turns over, doesn't settle
+or settles after more orbits, it takes the first one's place, in its row and in every count.
+
 A design then passes only if all of its flights settle. The table of designs counts them under
 `settled`, with `-` for a design that wasn't flown. If designs were flown and none passes, the one
 shown has the most flights that settle, and then the best aim. Its flights come before the verdict:
@@ -144,8 +148,9 @@ shown has the most flights that settle, and then the best aim. Its flights come 
 `widest` is the largest camera error of the whole flight, and `at the end` that of the last 20 orbits.
 
 **Only the listed states are tried, and for only that long.** Another release, or a longer flight,
-may still turn over. **A chaotic flight, or one near a line, can go either way,** so try a few states
-close to each one that matters.
+may still turn over. **A slow fall from an unstable balance may still outlast the flight,** even from
+0.01° beside it. **A chaotic flight, or one near a line, can go either way,** so try a few states close
+to each one that matters.
 
 One boom of the example, flown from 100 states for 1,000 orbits at its three densities, takes about
 45 seconds on four cores. A flight is given up after 20 million steps, as a nudge's is, and the run
@@ -186,9 +191,11 @@ error or a long wait.
 - **Releases.** A design is flown just if there are releases and its balances pass, and then from
   every state at every density. A flight settles only if it ran all of its orbits, each from where
   the last ended, and no step ended more than 90° off, or beyond the camera's limit in the last 20.
-  Its outcome and its N follow from the widest error that was recorded for each orbit. That those
-  catch a swing's top inside a step, and are no wider than the flight, is only tested. So are the
-  limits on `release`, and the motion that a state's numbers stand for.
+  A release settles just if its flight does, and so does the one from 0.01° beside it, and the worse of
+  those two is the one that counts. A flight's outcome and its N follow from the widest error that was
+  recorded for each orbit. That those catch a swing's top inside a step, and are no wider than the
+  flight, is only tested. So are the limits on `release`, the motion that a state's numbers stand for,
+  and the turn to beside it.
 - **The choice.** A design is recommended only if it has a stable balance within the camera's limit
   at every density, and all of its flights settle. If any design passes on both, one is recommended,
   and no other that passes aims better at its own worst density. If none does, the one shown has

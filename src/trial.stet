@@ -42,6 +42,10 @@ spec fn is_safe_from(
     and is_safe(errors, release, satellite.camera.max_error_deg)
 }
 
+spec fn beside(start: Motion) -> Motion {
+  Motion { attitude: start.attitude.nudged(0.01.to_radians()), turning: start.turning }
+}
+
 // No release is exact, so it has to be safe from 0.01° beside its state too.
 spec fn is_safe_around(
   satellite: Description,
@@ -50,10 +54,21 @@ spec fn is_safe_around(
   state: State,
 ) -> Bool {
   start = state.motion(satellite.orbit())
-  aside = Motion { attitude: start.attitude.nudged(0.01.to_radians()), turning: start.turning }
-  is_safe_from(satellite, model, release, start) and is_safe_from(satellite, model, release, aside)
+  is_safe_from(satellite, model, release, start)
+    and is_safe_from(satellite, model, release, beside(start))
 }
 
+// This is none if the flight is given up.
+spec fn outcome_from(
+  satellite: Description,
+  model: Model,
+  release: Release,
+  start: Motion,
+) -> Outcome? {
+  Outcome.of(try errors_from(satellite, model, release, start), satellite.camera.max_error_deg)
+}
+
+// The first flight stands, unless it settles and the one beside it does worse.
 spec fn ends_as(
   satellite: Description,
   model: Model,
@@ -61,9 +76,18 @@ spec fn ends_as(
   state: State,
   ending: Outcome,
 ) -> Bool {
-  errors_from(satellite, model, release, state.motion(satellite.orbit())) is some(errors)
-    and identical(ending, Outcome.of(errors, satellite.camera.max_error_deg))
-    and (ending is :settles(_, _)) == is_safe_around(satellite, model, release, state)
+  start = state.motion(satellite.orbit())
+  (ending is :settles(_, _)) == is_safe_around(satellite, model, release, state)
+    and outcome_from(satellite, model, release, start) is some(first)
+    and if first is :settles(orbits, _) {
+      outcome_from(satellite, model, release, beside(start)) is some(second)
+        and identical(
+          ending,
+          if second is :settles(later, _) and later <= orbits { first } else { second },
+        )
+    } else {
+      identical(ending, first)
+    }
 }
 
 spec fn Trial.is_flown(self, satellite: Description, design: Design, release: Release) -> Bool {
@@ -94,13 +118,38 @@ pub spec fn is_safe_everywhere(satellite: Description, design: Design, release: 
   }
 }
 
-fn fly(satellite: Description, model: Model, release: Release, state: State) -> Outcome {
-  claim fails == (errors_from(satellite, model, release, state.motion(satellite.orbit())) is none)
-  claim if succeeds { ends_as(satellite, model, release, state, result) }
+fn fly(satellite: Description, model: Model, release: Release, start: Motion) -> Outcome {
+  claim fails == (errors_from(satellite, model, release, start) is none)
+  claim if succeeds {
+    identical(some(result), outcome_from(satellite, model, release, start))
+      and (result is :settles(_, _)) == is_safe_from(satellite, model, release, start)
+  }
 
-  (start, orbits) = (state.motion(satellite.orbit()), release.within_orbits + last_orbits)
+  orbits = release.within_orbits + last_orbits
   errors = widest_errors(model, satellite.camera.axis(), start, orbits) else fail OutOfRange.wobble
   Outcome.of(errors, satellite.camera.max_error_deg)
+}
+
+const release_error = 0.01.to_radians()
+
+// A flight that settles is flown again from beside its state, which may sit on an unstable balance.
+fn try_release(satellite: Description, model: Model, release: Release, state: State) -> Outcome {
+  claim if succeeds { ends_as(satellite, model, release, state, result) }
+
+  // Only a flight that was needed, and was given up, is an error.
+  spec exact = state.motion(satellite.orbit())
+  claim fails
+    == (errors_from(satellite, model, release, exact) is none
+      or (is_safe_from(satellite, model, release, exact)
+        and errors_from(satellite, model, release, beside(exact)) is none))
+
+  start = state.motion(satellite.orbit())
+  first = fly(satellite, model, release, start)
+  :settles(orbits, _) = first else return first
+
+  aside = Motion { ..start, attitude: start.attitude.nudged(release_error) }
+  second = fly(satellite, model, release, aside)
+  if second is :settles(later, _) and later <= orbits { first } else { second }
 }
 
 fn Trial.new(satellite: Description, design: Design, release: Release, density: F64) -> Trial {
@@ -109,7 +158,7 @@ fn Trial.new(satellite: Description, design: Design, release: Release, density: 
   }
 
   model = Model(satellite.body(design), satellite.conditions(density))
-  outcomes = parallel.map(release.states, state => fly(satellite, model, release, state))
+  outcomes = parallel.map(release.states, state => try_release(satellite, model, release, state))
   Trial { density, outcomes }
 }
 

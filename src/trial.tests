@@ -6,20 +6,31 @@ fn outcomes_of(text: [u8], design: Design, release: Str) -> List<List<Outcome>> 
   fly_all(satellite, design, given).map(trial => trial.outcomes)
 }
 
+// Returns the outcomes of the flight from exactly 30° of pitch, and of that release as a whole.
+fn from_30_degrees(boom_length: F64, within_orbits: Int) -> (Outcome, Outcome) {
+  satellite = description.parse(boom_example)
+  model =
+    Model(satellite.body(Design { boom_length, trim_mass: none }), satellite.conditions(5e-13))
+  state = State { yaw_pitch_roll_deg: [0, 30, 0] }
+  release = Release { within_orbits, states: [state] }
+  (
+    fly(satellite, model, release, state.motion(satellite.orbit())),
+    try_release(satellite, model, release, state),
+  )
+}
+
 test "from 30° of pitch in its thickest air, the example's long boom settles slowly" {
   set_time_limit(120s)
   (length, within, expected) = each((1.0, 41, 41), (4.0, 385, 385), (4.0, 384, 0))
-  [[ending]] = outcomes_of(
-    boom_example.replace("2e-14, 1e-13, ", ""),
-    Design { boom_length: length, trim_mass: none },
-    "\{\"within_orbits\": {within}, \"states\": [\{\"yaw_pitch_roll_deg\": [0, 30, 0]}]}",
-  ) else panic("there's one flight")
-
+  (exact, whole) = from_30_degrees(length, within)
   if expected == 0 {
-    expect ending is :never_settles(_)
+    expect exact is :never_settles(_)
   } else {
-    expect ending is :settles(orbits, swing) and orbits == expected and swing.widest == 30
+    expect exact is :settles(orbits, swing) and orbits == expected and swing.widest == 30
   }
+
+  // The long one only settles while it swings in pitch alone, which a hair of yaw ends.
+  if length == 4 { expect whole is :never_settles(_) } else { expect whole == exact }
 }
 
 const cube = """
@@ -48,4 +59,25 @@ test "a state's angles may be of any size" {
   angles = each("[1e308, 0, 0]", "[-1.7e308, 3.6e20, -720]")
   release = "\{\"within_orbits\": 1, \"states\": [\{\"yaw_pitch_roll_deg\": {angles}}]}"
   expect outcomes_of(cube, as_described, release)[0][0] is :settles(0, swing) and swing.widest == 0
+}
+
+// A cube stays where it's let go. The second flight's 0.01° adds 0.0058° to its pitch.
+test "the flight from beside a state takes the first one's place just if it does worse" {
+  (pitch, settles) = each((9.99, true), (9.999, false), (-9.999, true))
+  release = "\{\"within_orbits\": 1, \"states\": [\{\"yaw_pitch_roll_deg\": [0, {pitch}, 0]}]}"
+  ending = outcomes_of(cube, as_described, release)[0][0]
+  if settles {
+    expect ending is :settles(0, swing) and swing.widest.is_near(pitch.abs(), 1e-4)
+  } else {
+    expect ending is :never_settles(swing) and swing.widest.is_near(pitch + 0.00577, 1e-4)
+  }
+}
+
+// It swings back by 0.1° an orbit, so the second flight is on target 0.06 orbits later, or sooner.
+test "of two flights that settle, the later one counts, and the second has the same turning" {
+  (pitch, turning, expected) =
+    each((10.097, -0.000018, 2), (-10.103, 0.000018, 2), (10.09, -0.000018, 1))
+  state = "\{\"yaw_pitch_roll_deg\": [0, {pitch}, 0], \"turning_deg_s\": [0, {turning}, 0]}"
+  ending = outcomes_of(cube, as_described, "\{\"within_orbits\": 5, \"states\": [{state}]}")[0][0]
+  expect ending is :settles(orbits, _) and orbits == expected
 }
