@@ -405,3 +405,26 @@ test "a release that sits on an unstable balance is judged by where it falls" wi
       == CommandResult { exit_code, stdout: case_file("{name}.txt") }
   })
 }
+
+test "the default search finds where a square box with a boom is faintly held" with scenarios {
+  set_time_limit(120s)
+  with_tool(() => {
+    expect run_command("- --rows 2", input: case_file("faint-hold.json"))
+      == CommandResult { exit_code: 0, stdout: case_file("faint-hold.txt") }
+  })
+}
+
+test "it finds all eight stable balances, with a shorter or a longer boom too" with scenarios {
+  set_time_limit(120s)
+  (length, error) = each(("1", "7.34°"), ("2", "16.99°"), ("3", "22.60°"))
+  untrimmed = case_file("faint-hold.json")
+    .replace(`"to": 1, "count": 2`, `"to": 0, "count": 1`)
+    .replace(`"from": 2, "to": 2`, "\"from\": {length}, \"to\": {length}")
+
+  with_tool(() => {
+    result = run_command("-", input: untrimmed)
+    (lists, some(warning)) = result.stdout.cut_text("Warning:") else panic("it warns")
+    expect result.exit_code == 0 and lists.contains(" balances, 8 stable\n")
+    expect lists.contains("within {error} of straight down") and warning.count("UPSIDE DOWN") == 4
+  })
+}
