@@ -2,7 +2,7 @@ import random
 import vectors { vec3 }
 import ./body { Block, Body }
 import ./geometry { origin, z_axis }
-import ./samples { air, block, facing, random_blocks, random_rotation }
+import ./samples { air, block, facing, random_blocks, random_rotation, uniform }
 
 test "no attitude is far from a start" {
   var rng = random.new(1)
@@ -52,6 +52,31 @@ test "the signs of a lopsided satellite's balances cancel" {
   expect rests.size >= 8
   expect rests.count(rest => model.slope(rest.attitude).determinant() > 0) * 2 == rests.size
   expect rests.map(rest => rest.attitude.aim_error(z_axis)).is_sorted()
+}
+
+// The box's shadow on the boom turns it one way until a corner is ahead, and then the other. So it
+// balances with each face ahead and with each corner, and the signs of the slopes take turns. That
+// holds however the box is turned about the boom, and whatever axes they're described in.
+test "a square box with a boom has eight upright balances, and eight upside down" {
+  set_time_limit(120s)
+  var rng = random.new(each(0..24))
+  (width, length) = (uniform(edit rng, 0.2, 0.5), uniform(edit rng, 1, 3))
+  (height, rod) = (width * uniform(edit rng, 1.2, 2), uniform(edit rng, 0.003, 0.01))
+  axes = if rng.chance(0.5) { facing(0, 0, 0).rotation } else { random_rotation(edit rng) }
+  spin = facing(if rng.chance(0.5) { 0.0 } else { uniform(edit rng, 0, 90) }, 0, 0).rotation
+  parts = [
+    Block(vec3(width, width, height), origin, axes.times(spin), 400 * width * width * height),
+    Block(vec3(rod, rod, length), axes.rotate(z_axis * (-(height + length) / 2)), axes, 0.1),
+  ]
+
+  model = Model(Body(parts), air(uniform(edit rng, 3e-13, 6e-13)))
+  camera = axes.rotate(z_axis)
+  rests = find_rests(model, camera, starting_attitudes(1000))
+  for down in [camera, -camera] {
+    ring = rests.filter(rest => rest.attitude.aim_error(down) < 60)
+    expect ring.size == 8
+    expect ring.count(rest => model.slope(rest.attitude).determinant() > 0) == 4
+  }
 }
 
 test "a single start finds a balance and its twin" {
