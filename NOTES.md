@@ -58,9 +58,8 @@
   error, since any verdict would be a guess. It ends the whole run, even if another design passes, or
   its own design has already failed another flight.
 - A balance gets just the one nudge, though a nudge about another axis may topple one that survives.
-- The search keeps its 1,024 starts. Of 1,809 drawn satellites in thick air, 10,000 starts found more
-  stable balances for 29. None of those gained a recommendation, and none that was recommended had
-  lacked its upside-down warning.
+- A hold is faint if it's under 10⁻⁴ of the largest possible twist. The search goes round such an axis
+  whatever `--starts` is, and that only adds rows. It adds no family, and changes none's member.
 - Damping is the same about every axis, and acts on turning relative to the orbit, so it moves no
   balance.
 - Just the designs whose balances pass are flown from the releases. Each makes all of its flights,

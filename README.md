@@ -80,8 +80,9 @@ balances aren't nudged, so that no warning is lost.
 That's only one trial: **a larger nudge, another axis or a longer flight may still topple a stable
 balance.** A few flights are chaotic, and then a tiny change in the numbers can change the verdict.
 
-The search starts from 1,024 orientations. It can miss a balance that few of them lead to, even a
-stable one that's upside down. That's mostly in thick air, so confirm a final design with a larger
+The search starts from 1,024 orientations. Where a balance is only faintly held about some axis, as a
+square box with a boom is, it also goes all the way round that axis. It can still miss a balance, even
+a stable one that's upside down. That's mostly in thick air, so confirm a final design with a larger
 `--starts`, which may be 1,000,000 at most. The examples take about a second on four cores, and one
 design of 100 parts at three densities can take a minute.
 
@@ -232,6 +233,6 @@ so that part is held to a tighter bound.
 | The growth of small disturbances | The textbook chart, and simulated flights, also of drawn satellites with a face edge on to the air |
 | The nudged flight | A plainer method that uses the same twists. Drawn satellites' verdicts agree up to 1e-9 kg/m³, and one dart's stray agrees to 1% in air up to 100 times thicker |
 | The flights from releases | That same method, to 0.05° over five orbits. A pendulum's energy for 1,020 orbits, a steady spin and a damped one |
-| That the search finds every balance | Known answers, and a count that has to cancel |
+| That the search finds every balance | Known answers, drawn square boxes with a boom, and a count that has to cancel |
 | The report's text | A plain model of the rules, and twenty whole reports |
 | Reading the file, and giving up on a flight | Examples, and runs of the built program |

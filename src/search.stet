@@ -3,6 +3,7 @@ import math { tau }
 import parallel
 import extra/space { Quat }
 import ./attitude { Attitude }
+import ./faint { rests_around }
 import ./families { families_ignore_order, is_one_family, thin_out }
 import ./geometry { Vector, yaw_pitch_roll }
 import ./settling { Rest, has_no_repeats, is_balanced, settle }
@@ -126,8 +127,8 @@ proof fn repeats_ignore_order(rests: [Rest], others: [Rest]) {
   }
 }
 
-// Returns the balances that the starts lead to, with the one that aims the camera best first.
-pub fn find_rests(model: Model, camera: Vector, starts: [Attitude]) -> List<Rest> {
+// Returns the balances that the starts lead to, with just one of each family.
+fn first_rests(model: Model, camera: Vector, starts: [Attitude]) -> List<Rest> {
   claim has_no_repeats(result)
   claim every rest in result { is_balanced(model, rest.attitude) }
 
@@ -147,4 +148,37 @@ pub fn find_rests(model: Model, camera: Vector, starts: [Attitude]) -> List<Rest
   proof families_ignore_order(model, found, distinct)
 
   thin_out(model, found)
+}
+
+// Returns the balances that are found, with the one that aims the camera best first.
+pub fn find_rests(model: Model, camera: Vector, starts: [Attitude]) -> List<Rest> {
+  claim has_no_repeats(result)
+  claim every rest in result { is_balanced(model, rest.attitude) }
+
+  // Each rotation that was found is listed, or else a member of its family that aims no worse.
+  spec distinct = distinct_rests(model, starts)
+  claim every rest in distinct {
+    any kept in result {
+      identical(kept, rest)
+        or (is_one_family(model, distinct, kept, rest)
+          and not (kept.attitude.aim_error(camera) > rest.attitude.aim_error(camera)))
+    }
+  }
+
+  // So is each one that lies round a faint axis from those, and its twin.
+  claim every rest in rests_around(model, first_rests(model, camera, starts)) {
+    has_rotation(result, rest) and has_twin(model, result, rest)
+  }
+
+  var found = first_rests(model, camera, starts)
+  missed = rests_around(model, found)
+  merge(edit found, missed)
+  merge(edit found, twins(model, missed))
+
+  spec unsorted = found
+  prove every rest in missed { has_twin(model, unsorted, rest) }
+  found.sort_by(rest => rest.attitude.aim_error(camera))
+  proof repeats_ignore_order(found, unsorted)
+
+  found
 }

@@ -56,12 +56,13 @@ test "the signs of a lopsided satellite's balances cancel" {
 
 // The box's shadow on the boom turns it one way until a corner is ahead, and then the other. So it
 // balances with each face ahead and with each corner, and the signs of the slopes take turns. That
-// holds however the box is turned about the boom, and whatever axes they're described in.
+// holds however the box is turned about the boom, and whatever axes they're described in. The air
+// is thick enough for the hold at a corner to count.
 test "a square box with a boom has eight upright balances, and eight upside down" {
   set_time_limit(120s)
   var rng = random.new(each(0..24))
-  (width, length) = (uniform(edit rng, 0.2, 0.5), uniform(edit rng, 1, 3))
-  (height, rod) = (width * uniform(edit rng, 1.2, 2), uniform(edit rng, 0.003, 0.01))
+  (width, length) = (uniform(edit rng, 0.3, 0.5), uniform(edit rng, 1.5, 3))
+  (height, rod) = (width * uniform(edit rng, 1.2, 1.6), uniform(edit rng, 0.005, 0.01))
   axes = if rng.chance(0.5) { facing(0, 0, 0).rotation } else { random_rotation(edit rng) }
   spin = facing(if rng.chance(0.5) { 0.0 } else { uniform(edit rng, 0, 90) }, 0, 0).rotation
   parts = [
@@ -69,14 +70,32 @@ test "a square box with a boom has eight upright balances, and eight upside down
     Block(vec3(rod, rod, length), axes.rotate(z_axis * (-(height + length) / 2)), axes, 0.1),
   ]
 
-  model = Model(Body(parts), air(uniform(edit rng, 3e-13, 6e-13)))
+  model = Model(Body(parts), air(uniform(edit rng, 1e-12, 1.5e-12)))
   camera = axes.rotate(z_axis)
   rests = find_rests(model, camera, starting_attitudes(1000))
   for down in [camera, -camera] {
-    ring = rests.filter(rest => rest.attitude.aim_error(down) < 60)
-    expect ring.size == 8
-    expect ring.count(rest => model.slope(rest.attitude).determinant() > 0) == 4
+    ring = rests.filter(rest => rest.attitude.aim_error(down) < 89)
+    if ring.min_by(rest => rest.attitude.aim_error(down))?.is_loose == true {
+      // With a face ahead it leans the least, and its hold there is under the line of 10⁻⁸.
+      expect ring.count(rest => not rest.is_loose) == 4
+    } else {
+      expect ring.size == 8
+      expect ring.count(rest => model.slope(rest.attitude).determinant() > 0) == 4
+    }
   }
+}
+
+test "in thinner air, its corners are still found where its faces are too loose to count" {
+  set_time_limit(120s)
+  parts = [
+    block([0.3, 0.3, 0.3], [0, 0, 0], 10.8),
+    block([0.005, 0.005, 1], [0, 0, -0.65], 0.03),
+    block([0, 0, 0], [0, 0, -1.15], 0.1),
+  ]
+
+  rests = find_rests(Model(Body(parts), air(1e-13)), z_axis, starting_attitudes(each(0, 1000)))
+  upright = rests.filter(rest => rest.attitude.aim_error(z_axis) < 60)
+  expect upright[0].is_loose and upright.count(rest => not rest.is_loose) == 4
 }
 
 test "a single start finds a balance and its twin" {

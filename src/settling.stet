@@ -1,7 +1,7 @@
 // Newton's method, from one starting attitude to a balance.
 import vectors { vec3 }
 import ./attitude { Attitude }
-import ./geometry { Matrix, Vector, origin }
+import ./geometry { Matrix, Vector, matrix_of, origin }
 import ./singular { Decomposition }
 import ./twist { Model }
 
@@ -60,6 +60,19 @@ pub fn settle(model: Model, start: Attitude) -> Rest? {
 
   if is_balanced(model, rest.attitude) { rest } else { none }
 }
+
+// Cancels all of the twist but its part about `axis`, a unit vector, and doesn't turn about that.
+pub fn settle_across(model: Model, start: Attitude, axis: Vector) -> Attitude? {
+  rest = try newton(start, 1, (attitude, aside) => {
+    twist = model.relative(attitude, model.net_twist(attitude))
+    slope = model.relative_slope(attitude, model.slope(attitude, aside))
+    (across(twist, axis), matrix_of(turn => across(slope.apply(across(turn, axis)), axis)))
+  })
+
+  rest.attitude
+}
+
+fn across(vector: Vector, axis: Vector) -> Vector { vector - axis * axis.dot(vector) }
 
 // Returns where the steps die away. `measure` gives the twist and its slope, and `scale` is the
 // largest that it could be. A step is taken even if it makes the twist larger, because insisting on

@@ -39,6 +39,11 @@ pub fn Decomposition.smallest_value(self) -> F64 {
   min(@outputs[0].length(), min(@outputs[1].length(), @outputs[2].length()))
 }
 
+// Returns the unit vector that the matrix shrinks the most.
+pub fn Decomposition.weakest_input(self) -> Vector {
+  @inputs[@outputs.find_min_by(output => output.length()) else panic("there are three")]
+}
+
 // Returns the shortest vector that the matrix takes nearest to `target`, as one part along each
 // input. Singular values of up to `floor` count as zero.
 pub fn Decomposition.solve(self, target: Vector, floor: F64) -> [Vector; 3] {

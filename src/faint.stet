@@ -1,0 +1,87 @@
+// A nearly symmetric satellite nearly balances all the way round one axis. The faint twist about
+// that axis can change sign within a degree, as where a corner's shadow crosses a boom, and
+// Newton's method steps right over such a balance. So this goes round and watches the sign.
+import ./attitude { Attitude }
+import ./geometry { Vector }
+import ./settling { Rest, is_balanced, settle, settle_across }
+import ./singular { Decomposition }
+import ./twist { Model }
+
+// As shares of the largest twist: a hold that's faint, and a twist whose sign is only rounding.
+const faint = 1e-4
+const signless = 1e-12
+
+// A lap is a little over a whole turn. Its stride doesn't divide 45°, so that it seldom stops right
+// on a balance, where the twist has no sign.
+const stride = 11.0.to_radians()
+const strides = 35
+
+const halvings = 12
+
+// An attitude whose only twist is about the faint axis.
+data Stop { attitude: Attitude, twist: F64 }
+
+fn stop_near(model: Model, start: Attitude, axis: Vector) -> Stop? {
+  attitude = try settle_across(model, start, axis)
+  Stop { attitude, twist: model.relative(attitude, model.net_twist(attitude)).dot(axis) }
+}
+
+fn Stop.opposes(self, other: Stop) -> Bool {
+  (@twist > 0) != (other.twist > 0) and min(@twist.abs(), other.twist.abs()) > signless
+}
+
+// Ends early if the way is lost.
+fn lap(model: Model, start: Attitude, axis: Vector) -> List<Stop> {
+  var stops = List<Stop>(), here = start
+  for _ in 0..strides {
+    stop = stop_near(model, here.turned(axis * stride), axis) else break
+    stops.push(stop)
+    here = stop.attitude
+  }
+
+  stops
+}
+
+// Closes in on the change of sign between two stops.
+fn rest_between(model: Model, axis: Vector, first: Stop, second: Stop) -> Rest? {
+  claim if result is some(rest) { is_balanced(model, rest.attitude) }
+
+  var from = first, to = second
+  for _ in 0..halvings {
+    middle =
+      try stop_near(model, from.attitude.turned(from.attitude.turn_to(to.attitude) / 2), axis)
+    if (middle.twist > 0) == (from.twist > 0) { from = middle } else { to = middle }
+  }
+
+  settle(model, from.attitude)
+}
+
+fn Stop.is_beside(self, rest: Rest) -> Bool { @attitude.turn_to(rest.attitude).length() <= stride }
+
+// Returns more balances, which lie round a faint axis from one of `rests`. Some may be repeats. It
+// doesn't look for loose ones, since they're never stable, and any start can lead to their family.
+pub fn rests_around(model: Model, rests: [Rest]) -> List<Rest> {
+  claim every rest in result { is_balanced(model, rest.attitude) and not rest.is_loose }
+
+  firm = rests.filter(rest => not rest.is_loose)
+  var passed = List<Stop>(), found = List<Rest>()
+  for rest in rests {
+    hold = Decomposition(model.relative_slope(rest.attitude, model.slope(rest.attitude)))
+    if hold.smallest_value() > faint or passed.any(stop => stop.is_beside(rest)) { continue }
+
+    axis = hold.weakest_input()
+    stops = lap(model, rest.attitude, axis)
+    for i in 1..stops.size {
+      (from, to) = (stops[i - 1], stops[i])
+      is_known = firm.any(known => from.is_beside(known) and to.is_beside(known))
+      if is_known or not from.opposes(to) { continue }
+
+      between = rest_between(model, axis, from, to) else continue
+      if not between.is_loose { found.push(between) }
+    }
+
+    passed += stops
+  }
+
+  found
+}
