@@ -33,3 +33,18 @@ expect_quick 0.1 "$air" 100000 'At 1e-12 kg/m³: 1 balance, 0 stable'
 expect_quick 0.34 '"densities_kg_m3": [1e-14, 3e-14, 1e-13], "damping_n_m_s": 1e-5,
   "boom": {"root_m": [0, 0, -0.17], "direction": [0, 0, -1], "width_m": 0.01, "kg_per_m": 0.02,
     "tip_mass_kg": 0.1, "length_m": {"from": 0, "to": 4, "count": 41}}' 1000 'Recommended: a boom of'
+
+# The time mustn't outgrow the starts, up to the most that are allowed, whatever the families' shape.
+# These are rings, all rotations, wavy rings, and rings that a faint hold breaks into arcs.
+weight='"trim": {"position_m": [0, 0, 0.1], "mass_kg": {"from": 0.5, "to": 0.5, "count": 1}}'
+mast='"damping_n_m_s": 1e-5, "boom": {"root_m": [0, 0, -0.17], "direction": [0, 0, -1],
+  "width_m": 0.01, "kg_per_m": 0.02, "tip_mass_kg": 0.1, "length_m": {"from": 2, "to": 2, "count": 1}}'
+for starts in 10000 1000000; do
+  expect_quick 0.34 "$air" $starts ': 6 balances, 0 stable'
+  expect_quick 0.1 "$air" $starts ': 1 balance, 0 stable'
+done
+
+for starts in 10000 200000; do
+  expect_quick 0.34 "$air, $weight" $starts ': 6 balances, 0 stable'
+  expect_quick 0.34 '"densities_kg_m3": [1e-14], '"$mast" $starts ': 28 balances, 8 stable'
+done
