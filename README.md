@@ -178,7 +178,7 @@ error or a long wait.
   them, perhaps by way of others, and no member of a family is called stable. That such a walk stays
   within a family, and that a family is listed just once, are only tested.
 - **Repeats.** No list has two balances that are the same rotation, and that means within 0.01°, give
-  or take 0.00002°. The angle holds for quaternions of length 1, and that they stay so is only tested.
+  or take 0.00002°. That holds for quaternions of length 1, and each one's length is checked on every run.
 - **Verdicts.** Each balance's camera error is the one calculated for its own orientation. Small
   disturbances are calculated on eight sides of it, since drag can differ from side to side. If one
   grows on any side, it's called stable only if a flight of 1,000 orbits or more saw its disturbances
@@ -234,5 +234,6 @@ so that part is held to a tighter bound.
 | The nudged flight | A plainer method that uses the same twists. Drawn satellites' verdicts agree up to 1e-9 kg/m³, and one dart's stray agrees to 1% in air up to 100 times thicker |
 | The flights from releases | That same method, to 0.05° over five orbits. A pendulum's energy for 1,020 orbits, a steady spin and a damped one |
 | That the search finds every balance | Known answers, drawn square boxes with a boom, and a count that has to cancel |
+| That a family is listed once | Known answers, and a plain method that tries every walk between balances |
 | The report's text | A plain model of the rules, and twenty whole reports |
 | Reading the file, and giving up on a flight | Examples, and runs of the built program |

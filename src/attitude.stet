@@ -45,7 +45,7 @@ const same_closeness = (0.01 / 2).to_radians().cos()
 // Attitudes within a hundredth of a degree count as the same rotation.
 pub fn Attitude.is_same(self, other: Attitude) -> Bool { @closeness(other) >= same_closeness }
 
-spec fn Attitude.is_unit(self) -> Bool {
+pub fn Attitude.is_unit(self) -> Bool {
   [x, y, z, w] = @rotation.parts
   x.abs() <= 2
     and y.abs() <= 2
@@ -54,7 +54,7 @@ spec fn Attitude.is_unit(self) -> Bool {
     and (x * x + y * y + z * z + w * w - 1).abs() <= 1e-14
 }
 
-spec fn squared_gap(a: [F64; 4], b: [F64; 4], sign: F64) -> F64 {
+pub spec fn squared_gap(a: [F64; 4], b: [F64; 4], sign: F64) -> F64 {
   (x, y, z, w) = (a[0] - sign * b[0], a[1] - sign * b[1], a[2] - sign * b[2], a[3] - sign * b[3])
   x * x + y * y + z * z + w * w
 }

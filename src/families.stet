@@ -1,10 +1,25 @@
 // A symmetric satellite can balance all the way round an axis. The search then lands on hundreds of
 // points of one family, which this reduces to one.
+import parallel
 import ./attitude { Attitude }
+import ./geometry { Vector, yaw_pitch_roll }
 import ./settling { Rest, has_no_repeats, settle }
+import ./singular { Decomposition }
 import ./twist { Model }
 
 const stride = 2.0.to_radians()
+
+// A hold of this share of the largest twist is clearly not loose.
+const firm = 1e-6
+
+// About this many balances look for every family that they're joined to. Of any more, each only has
+// to be joined to a neighbor.
+const most_scouts = 4096
+
+// Neighbors are sought in regions of this size. They're measured from an attitude that's square to
+// nothing, so that no family lies along a border.
+const region_size = 0.4  // radians
+const landmark = Attitude { rotation: yaw_pitch_roll(17, 29, 41) }
 
 // Says whether a walk toward `to` gets there without leaving the loose balances.
 fn is_joined(model: Model, from: Attitude, to: Attitude) -> Bool {
@@ -63,9 +78,70 @@ spec fn is_labeled_well(model: Model, rests: [Rest], labels: [Int]) -> Bool {
   }
 }
 
-// Returns the labels of the families that the next balance to be labeled is joined to.
-fn joined_families(model: Model, rests: [Rest], labels: [Int]) -> List<Int> {
+fn region_of(attitude: Attitude) -> [Int; 3] {
+  place = landmark.turn_to(attitude) / region_size
+  [
+    place.x.floor().to_int_clamped(),
+    place.y.floor().to_int_clamped(),
+    place.z.floor().to_int_clamped(),
+  ]
+}
+
+// Returns the nearest of `neighbors` that comes before the balance at `index`, if they're joined.
+fn joined_neighbor(model: Model, rests: [Rest], index: Size, neighbors: [Size]) -> Size? {
+  require index < rests.size
+
+  claim if result is some(earlier) {
+    earlier < index and is_one_family(model, rests, rests[earlier], rests[index])
+  }
+
+  Rest { attitude, is_loose } = rests[index]
+  before = neighbors[..neighbors.partition_point(other => other < index)]
+  nearest = try before.max_by(other => attitude.closeness(rests[other].attitude))
+  is_linked = nearest < index
+    and is_loose
+    and rests[nearest].is_loose
+    and is_joined(model, attitude, rests[nearest].attitude)
+  if is_linked { nearest } else { none }
+}
+
+// Returns an earlier member of each balance's family, or none for those that have to scout for it.
+fn earlier_members(model: Model, rests: [Rest]) -> List<Size?> {
+  claim result.size == rests.size and every i, member in result {
+    if member is some(earlier) {
+      earlier < i and is_one_family(model, rests, rests[earlier], rests[i])
+    }
+  }
+
+  var regions = Map<[Int; 3], List<Size>>()
+  for index, rest in rests {
+    if rest.is_loose {
+      regions.get_or_insert(region_of(rest.attitude), []).push(index)
+    }
+  }
+
+  spacing = rests.size.ceil_div(most_scouts)
+  parallel.filled_by(rests.size, index => {
+    if index % spacing != 0 and regions.get(region_of(rests[index].attitude)) is some(neighbors) {
+      joined_neighbor(model, rests, index, neighbors)
+    } else {
+      none
+    }
+  })
+}
+
+// Says whether a turn is mostly about a balance's loose axes. A square satellite's other families
+// have its long axis tilted by 90°, and over 0.7 of any turn to those is firmly held.
+fn is_along(hold: Decomposition, turn: Vector) -> Bool {
+  hold.strong_part(turn, firm).length() <= max(stride, 0.6 * turn.length())
+}
+
+// Returns the labels of the families that the next balance to be labeled is joined to. It walks
+// toward each one's nearest scout.
+fn joined_families(model: Model, rests: [Rest], labels: [Int], scouts: [Size]) -> List<Int> {
   require labels.size < rests.size
+  proved require rests[labels.size].is_loose
+  proved require every scout in scouts { scout < labels.size and rests[scout].is_loose }
 
   claim every label in result {
     any member in 0..labels.size {
@@ -73,25 +149,32 @@ fn joined_families(model: Model, rests: [Rest], labels: [Int]) -> List<Int> {
     }
   }
 
-  Rest { attitude, is_loose } = rests[labels.size]
-  if not is_loose { return [] }
-
+  attitude = rests[labels.size].attitude
   var nearest = Map<Int, Size>()
-  for earlier, label in labels {
+  for scout in scouts {
     invariant every family, member in nearest {
       member < labels.size and labels[member] == family and rests[member].is_loose
     }
 
-    if not rests[earlier].is_loose { continue }
-    edit member = nearest.get_or_insert(label, earlier)
-    if attitude.closeness(rests[earlier].attitude) > attitude.closeness(rests[member].attitude) {
-      member = earlier
+    edit member = nearest.get_or_insert(labels[scout], scout)
+    if attitude.closeness(rests[scout].attitude) > attitude.closeness(rests[member].attitude) {
+      member = scout
     }
   }
 
-  nearest.filter_map((label, member) => {
-    if is_joined(model, attitude, rests[member].attitude) { some(label) } else { none }
-  })
+  // A walk that's across the family is slow and nearly always fails, so it's only a last resort.
+  hold = Decomposition(model.relative_slope(attitude, model.slope(attitude)))
+  for wants_along in [true, false] {
+    joined = nearest.filter_map((label, member) => {
+      goal = rests[member].attitude
+      is_tried = is_along(hold, attitude.turn_to(goal)) == wants_along
+      if is_tried and is_joined(model, attitude, goal) { some(label) } else { none }
+    })
+
+    if not joined.is_empty() { return joined }
+  }
+
+  []
 }
 
 // Returns a number for each balance's family, which is the position of its first member. One that
@@ -99,16 +182,28 @@ fn joined_families(model: Model, rests: [Rest], labels: [Int]) -> List<Int> {
 fn label_families(model: Model, rests: [Rest]) -> List<Int> {
   claim result.size == rests.size and is_labeled_well(model, rests, result)
 
-  var labels = List<Int>()
+  members = earlier_members(model, rests)
+  var labels = List<Int>(), scouts = List<Size>()
   for index in 0..rests.size {
     // Relabeling keeps this true, since every family in `joined` is linked through the new balance.
     invariant labels.size == index and is_labeled_well(model, rests, labels)
+    invariant every scout in scouts { scout < index and rests[scout].is_loose }
 
-    // This balance may turn out to join several families that had seemed to be apart.
-    joined = joined_families(model, rests, labels)
-    first = joined.min() else index
-    labels = labels.map(label => if joined.has(label) { first } else { label })
-    labels.push(first)
+    if not rests[index].is_loose {
+      labels.push(index)
+    } else if members[index] is some(earlier) {
+      labels.push(labels[earlier])
+    } else {
+      // This balance may turn out to join several families that had seemed to be apart.
+      joined = joined_families(model, rests, labels, scouts)
+      first = joined.min() else index
+      if joined.size > 1 {
+        labels = labels.map(label => if joined.has(label) { first } else { label })
+      }
+
+      labels.push(first)
+      scouts.push(index)
+    }
   }
 
   labels

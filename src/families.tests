@@ -1,7 +1,8 @@
+import random
 import vectors { vec3 }
 import ./body { Block, Body }
 import ./geometry { origin, yaw_pitch_roll, z_axis }
-import ./samples { air, block, facing }
+import ./samples { air, block, facing, uniform }
 import ./search { find_rests, starting_attitudes }
 
 fn rests_of(blocks: [Block], density: F64) -> List<Rest> {
@@ -80,4 +81,58 @@ test "a square box with a weight on its axis has only families, however it leans
   model = Model(Body(parts), air(each(2e-13, 1e-12)))
   rests = find_rests(model, z_axis, starting_attitudes(1000))
   expect rests.size == 6 and rests.all(rest => rest.is_loose)
+}
+
+// Walks from every loose balance toward the nearest earlier member of every family.
+fn plainly_thinned(model: Model, rests: [Rest]) -> List<Rest> {
+  var families = List<List<Size>>()
+  for index, rest in rests {
+    var own: List<Size> = [index], others = List<List<Size>>()
+    for family in families {
+      nearest = family.max_by(member => rest.attitude.closeness(rests[member].attitude))
+        else panic("it has a member")
+      if rest.is_loose
+          and rests[nearest].is_loose
+          and is_joined(model, rest.attitude, rests[nearest].attitude) {
+        own += family
+      } else {
+        others.push(family)
+      }
+    }
+
+    families = others + [own.sorted()]
+  }
+
+  families.map(family => family[0]).sorted().map(first => rests[first])
+}
+
+// In this air, a boom's faint hold breaks some families into arcs, and a walk may hop the gaps.
+test "the same are kept as if every walk were tried" {
+  set_time_limit(120s)
+  var rng = random.new(each(0..12))
+  (length, width) = (uniform(edit rng, 0.2, 4), if rng.chance(0.3) { 0.0 } else { 0.01 })
+  parts = [
+    block([0.1, 0.1, uniform(edit rng, 0.1, 0.34)], [0, 0, 0], 4),
+    block([width, width, length], [0, 0, -0.17 - length / 2], 0.1),
+  ]
+
+  model = Model(Body(parts), air(10.0.pow(uniform(edit rng, -14.5, -13.5))))
+  rests = starting_attitudes(200)
+    .filter_map(start => settle(model, start))
+    .sorted_by(rest => rest.attitude.aim_error(z_axis))
+  expect thin_out(model, rests) == plainly_thinned(model, rests)
+}
+
+test "the first of each family is kept when there are too many for all to scout" {
+  set_time_limit(120s)
+  var rng = random.new(each(0..3))
+  var rests = List<Rest>(), firsts = List<Rest>()
+  for lie in Lie.all {
+    count = if rng.chance(0.3) { 1 + rng.below(5) } else { most_scouts }
+    members = List.filled_by(count, _ => lying(lie, uniform(edit rng, 0, 360)))
+    firsts.push(members[0])
+    rests += members
+  }
+
+  expect thin_out(Model(Body([block([0.1, 0.1, 0.3], [0, 0, 0], 4)]), air(0)), rests) == firsts
 }

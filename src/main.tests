@@ -428,3 +428,12 @@ test "it finds all eight stable balances, with a shorter or a longer boom too" w
     expect lists.contains("within {error} of straight down") and warning.count("UPSIDE DOWN") == 4
   })
 }
+
+test "a square satellite gets the same few families from many starts" with scenarios {
+  set_time_limit(120s)
+  name = each("square-3u", "square-cube")
+  with_tool(() => {
+    expect run_command("- --starts 100000", input: case_file("{name}.json"))
+      == CommandResult { exit_code: 1, stdout: case_file("{name}.txt") }
+  })
+}

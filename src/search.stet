@@ -6,6 +6,7 @@ import ./attitude { Attitude }
 import ./faint { rests_around }
 import ./families { families_ignore_order, is_one_family, thin_out }
 import ./geometry { Vector, yaw_pitch_roll }
+import ./repeats { Seen }
 import ./settling { Rest, has_no_repeats, is_balanced, settle }
 import ./twist { Model }
 
@@ -40,6 +41,12 @@ spec fn has_rotation(rests: [Rest], rest: Rest) -> Bool {
   any kept in rests { stands_for(kept, rest) }
 }
 
+spec fn holds_just(seen: Seen, rests: [Rest]) -> Bool {
+  every attitude: Attitude {
+    seen.holds(attitude) == any rest in rests { identical(rest.attitude, attitude) }
+  }
+}
+
 // Adds the first of each rotation that `merged` doesn't have yet.
 fn merge(edit merged: List<Rest>, found: [Rest]) {
   claim if has_no_repeats(old merged) { has_no_repeats(merged) }
@@ -53,8 +60,20 @@ fn merge(edit merged: List<Rest>, found: [Rest]) {
       or (any rest in found { identical(kept, rest) })
   }
 
+  var seen = Seen()
+  for index, kept in merged {
+    invariant holds_just(seen, merged[..index])
+
+    seen.add(kept.attitude)
+  }
+
   for rest in found {
-    if not merged.any(kept => kept.attitude.is_same(rest.attitude)) { merged.push(rest) }
+    invariant holds_just(seen, merged)
+
+    if not seen.has_same(rest.attitude) {
+      seen.add(rest.attitude)
+      merged.push(rest)
+    }
   }
 }
 

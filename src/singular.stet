@@ -44,6 +44,16 @@ pub fn Decomposition.weakest_input(self) -> Vector {
   @inputs[@outputs.find_min_by(output => output.length()) else panic("there are three")]
 }
 
+// Returns the part of `vector` that lies along inputs whose singular values are over `floor`.
+pub fn Decomposition.strong_part(self, vector: Vector, floor: F64) -> Vector {
+  var part = origin
+  for i, input in @inputs {
+    if @outputs[i].length() > floor { part += input * input.dot(vector) }
+  }
+
+  part
+}
+
 // Returns the shortest vector that the matrix takes nearest to `target`, as one part along each
 // input. Singular values of up to `floor` count as zero.
 pub fn Decomposition.solve(self, target: Vector, floor: F64) -> [Vector; 3] {
