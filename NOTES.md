@@ -24,7 +24,8 @@
    README.md.
 8. No design is recommended unless it settles both from every listed release and from 0.01° beside
    it, at every listed density, without ever turning over.
-9. Without `release`, nothing is flown but the nudges, and the report says nothing of releases.
+9. Without `release`, nothing is flown but the nudges and the small disturbances that test a balance,
+   and the report says nothing of releases.
 10. `--rows` never changes which design is shown, any verdict, or the exit code.
 11. In each table of balances, the rows shown and the count after them add up to the rows that it has
     without `--rows`. Without it, no row is left out.
@@ -59,7 +60,7 @@
   its own design has already failed another flight.
 - A balance gets just the one nudge, though a nudge about another axis may topple one that survives.
 - A hold is faint if it's under 10⁻⁴ of the largest possible twist. The search goes round such an axis
-  whatever `--starts` is, and that only adds rows. It adds no family, and changes none's member.
+  whatever `--starts` is, and that only adds rows. It never changes which families are listed.
 - Damping is the same about every axis, and acts on turning relative to the orbit, so it moves no
   balance.
 - Just the designs whose balances pass are flown from the releases. Each makes all of its flights,

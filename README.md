@@ -153,9 +153,9 @@ may still turn over. **A slow fall from an unstable balance may still outlast th
 0.01° beside it. **A chaotic flight, or one near a line, can go either way,** so try a few states close
 to each one that matters.
 
-One boom of the example, flown from 100 states for 1,000 orbits at its three densities, takes about
-45 seconds on four cores. A flight is given up after 20 million steps, as a nudge's is, and the run
-ends with an error. A light satellite with no damping can get there in thick air.
+One boom of the example, flown from 100 states for 1,000 orbits at its three densities, takes up to a
+minute and a half on four cores. A flight is given up after 20 million steps, as a nudge's is, and the
+run ends with an error. A light satellite with no damping can get there in thick air.
 
 ## What's proved, and what's tested
 
@@ -174,11 +174,13 @@ error or a long wait.
   tested.
 - **The search.** No balance that's found is lost. It's listed, or else the same rotation is, or a
   member of its family that aims no worse. The same goes for its twin, half a turn about the direction
-  of flight, if that balances too. Two balances are one family only if the search walked between
-  them, perhaps by way of others, and no member of a family is called stable. That such a walk stays
-  within a family, and that a family is listed just once, are only tested.
+  of flight, if that balances too. Going round a faint axis adds only balances that aren't in a
+  family, and that it finds them is only tested. Two balances are one family only if the search walked
+  between them, perhaps by way of others, and no member of a family is called stable. That such a walk
+  stays within a family, and that a family is listed just once, are only tested.
 - **Repeats.** No list has two balances that are the same rotation, and that means within 0.01°, give
-  or take 0.00002°. That holds for quaternions of length 1, and each one's length is checked on every run.
+  or take 0.00002°. That holds for quaternions of length 1, and each one's length is checked on every
+  run.
 - **Verdicts.** Each balance's camera error is the one calculated for its own orientation. Small
   disturbances are calculated on eight sides of it, since drag can differ from side to side. If one
   grows on any side, it's called stable only if a flight of 1,000 orbits or more saw its disturbances
@@ -236,4 +238,5 @@ so that part is held to a tighter bound.
 | That the search finds every balance | Known answers, drawn square boxes with a boom, and a count that has to cancel |
 | That a family is listed once | Known answers, and a plain method that tries every walk between balances |
 | The report's text | A plain model of the rules, and twenty whole reports |
+| That a square satellite is quick | The built program's time for a slightly wider box |
 | Reading the file, and giving up on a flight | Examples, and runs of the built program |

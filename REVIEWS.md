@@ -1,5 +1,8 @@
 # Reviews
 
+Bugs 1 to 3 have been mended since, and so have the first two gaps of the second look. The other gaps
+stand.
+
 ## 2027-01-09, of e382063
 
 Two bugs were found. Neither is in `--rows`.
