@@ -52,9 +52,9 @@ proof fn the_same_rotation_is_beside(a: Attitude, b: Attitude) {
     sameness_is_a_hundredth_of_a_degree(a, b)
     sign = if squared_gap(p, q, 1) <= 7.63e-9 { 1.0 } else { -1.0 }
     a_small_gap_has_near_parts(p, q, sign)
-    near_parts_are_a_tick_apart(p[0], q[0], sign)
-    near_parts_are_a_tick_apart(p[1], q[1], sign)
-    near_parts_are_a_tick_apart(p[2], q[2], sign)
+    near_parts_are_a_tick_apart(p[0], q[0], sign)  // for x
+    near_parts_are_a_tick_apart(p[1], q[1], sign)  // for y
+    near_parts_are_a_tick_apart(p[2], q[2], sign)  // for z
   }
 }
 

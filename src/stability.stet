@@ -162,6 +162,9 @@ pub fn assess(model: Model, rest: Rest) -> Stability {
 
   if is_free { return :drifts }
 
+  // So a balance that gets this far with a growing side was flown.
+  prove if has_growing_side(model, rest.attitude) { not growing.is_empty() }
+
   damped = slopes.flat_map(slope => rates(model, rest.attitude, slope, trial_damping))
   if not damped.any(is_growing) { return :stable }
   if growing.is_empty() { return :fragile }
