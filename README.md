@@ -65,7 +65,9 @@ real growth can be slower. **Slow growth can't be told,** in two ways:
   or if the flight would take over some 600,000 swings. The balance is still said to double, though it
   may be stable.
 - A disturbance that takes more than about a quarter of the flight to double is missed, unless all
-  twelve widen. With no damping, a few wander wider like that over thousands of orbits.
+  twelve widen. With no damping, a few wander wider like that over thousands of orbits, and that
+  doesn't count as growing. Some of those in cases/crease-undamped.json stay within a few times their
+  size for 1,000 orbits, but are a hundred times as wide after 10,000.
 
 A hold of under 10⁻⁸ of the largest possible twist counts as none, and near that line the answer is
 ragged. A cube with a box at the tip of its boom lists some twenty families, and their number can
