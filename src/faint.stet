@@ -11,7 +11,7 @@ import ./twist { Model }
 const faint = 1e-4
 const signless = 1e-12
 
-// A lap is a little over a whole turn. Its stride doesn't divide 45°, so that it seldom stops right
+// The strides make a little over a whole turn. One doesn't divide 45°, so that it seldom ends right
 // on a balance, where the twist has no sign.
 const stride = 11.0.to_radians()
 const strides = 35
@@ -19,44 +19,46 @@ const strides = 35
 const halvings = 12
 
 // An attitude whose only twist is about the faint axis.
-data Stop { attitude: Attitude, twist: F64 }
+data Sample { attitude: Attitude, twist: F64 }
 
-fn stop_near(model: Model, start: Attitude, axis: Vector) -> Stop? {
+fn sample_near(model: Model, start: Attitude, axis: Vector) -> Sample? {
   attitude = try settle_across(model, start, axis)
-  Stop { attitude, twist: model.relative(attitude, model.net_twist(attitude)).dot(axis) }
+  Sample { attitude, twist: model.relative(attitude, model.net_twist(attitude)).dot(axis) }
 }
 
-fn Stop.opposes(self, other: Stop) -> Bool {
+fn Sample.opposes(self, other: Sample) -> Bool {
   (@twist > 0) != (other.twist > 0) and min(@twist.abs(), other.twist.abs()) > signless
 }
 
 // Ends early if the way is lost.
-fn lap(model: Model, start: Attitude, axis: Vector) -> List<Stop> {
-  var stops = List<Stop>(), here = start
+fn samples_around(model: Model, start: Attitude, axis: Vector) -> List<Sample> {
+  var samples = List<Sample>(), here = start
   for _ in 0..strides {
-    stop = stop_near(model, here.turned(axis * stride), axis) else break
-    stops.push(stop)
-    here = stop.attitude
+    sample = sample_near(model, here.turned(axis * stride), axis) else break
+    samples.push(sample)
+    here = sample.attitude
   }
 
-  stops
+  samples
 }
 
-// Closes in on the change of sign between two stops.
-fn rest_between(model: Model, axis: Vector, first: Stop, second: Stop) -> Rest? {
+// Closes in on the change of sign between two samples.
+fn rest_between(model: Model, axis: Vector, first: Sample, second: Sample) -> Rest? {
   claim if result is some(rest) { is_balanced(model, rest.attitude) }
 
   var from = first, to = second
   for _ in 0..halvings {
     middle =
-      try stop_near(model, from.attitude.turned(from.attitude.turn_to(to.attitude) / 2), axis)
+      try sample_near(model, from.attitude.turned(from.attitude.turn_to(to.attitude) / 2), axis)
     if (middle.twist > 0) == (from.twist > 0) { from = middle } else { to = middle }
   }
 
   settle(model, from.attitude)
 }
 
-fn Stop.is_beside(self, rest: Rest) -> Bool { @attitude.turn_to(rest.attitude).length() <= stride }
+fn Sample.is_beside(self, rest: Rest) -> Bool {
+  @attitude.turn_to(rest.attitude).length() <= stride
+}
 
 // Returns more balances, which lie round a faint axis from one of `rests`. Some may be repeats. It
 // doesn't look for loose ones, since they're never stable, and any start can lead to their family.
@@ -64,15 +66,15 @@ pub fn rests_around(model: Model, rests: [Rest]) -> List<Rest> {
   claim every rest in result { is_balanced(model, rest.attitude) and not rest.is_loose }
 
   firm = rests.filter(rest => not rest.is_loose)
-  var passed = List<Stop>(), found = List<Rest>()
+  var passed = List<Sample>(), found = List<Rest>()
   for rest in rests {
     hold = Decomposition(model.relative_slope(rest.attitude, model.slope(rest.attitude)))
-    if hold.smallest_value() > faint or passed.any(stop => stop.is_beside(rest)) { continue }
+    if hold.smallest_value() > faint or passed.any(sample => sample.is_beside(rest)) { continue }
 
     axis = hold.weakest_input()
-    stops = lap(model, rest.attitude, axis)
-    for i in 1..stops.size {
-      (from, to) = (stops[i - 1], stops[i])
+    samples = samples_around(model, rest.attitude, axis)
+    for i in 1..samples.size {
+      (from, to) = (samples[i - 1], samples[i])
       is_known = firm.any(known => from.is_beside(known) and to.is_beside(known))
       if is_known or not from.opposes(to) { continue }
 
@@ -80,7 +82,7 @@ pub fn rests_around(model: Model, rests: [Rest]) -> List<Rest> {
       if not between.is_loose { found.push(between) }
     }
 
-    passed += stops
+    passed += samples
   }
 
   found

@@ -10,14 +10,14 @@ import ./body { Block, Body }
 import ./description
 import ./geometry { Vector, x_axis, y_axis, z_axis }
 import ./motion { Motion }
-import ./nudge as nudging
+import ./nudge_flight
 import ./samples { air, block, facing, random_blocks, random_vector, uniform }
 import ./search { find_rests, starting_attitudes }
 import ./settling { Rest, settle }
 import ./stability { assess }
 import ./study
 import ./twist { Model }
-import ./watch
+import ./release_flight
 
 // The satellite's quaternion and angular velocity, relative to the stars.
 data State { parts: [F64; 4], spin: Vector }
@@ -171,8 +171,8 @@ fn camera_stray(model: Model, camera: Vector, balance: Attitude) -> F64 {
 
 fn expect_same_stray(model: Model, camera: Vector, balance: Attitude) {
   expected = camera_stray(model, camera, balance)
-  expect nudging.stays_within(model, camera, balance, expected * 1.01) == true
-  expect nudging.stays_within(model, camera, balance, expected * 0.99) == false
+  expect nudge_flight.survives(model, camera, balance, expected * 1.01) == true
+  expect nudge_flight.survives(model, camera, balance, expected * 0.99) == false
 }
 
 test "the program's flight strays as far as this one, to 1%" {
@@ -306,7 +306,7 @@ test "from any motion, each orbit's widest error is this flight's, to 0.05°" {
 
   camera = satellite.camera.axis()
   expected = plain_errors(model, camera, start, 5)
-  found = watch.widest_errors(model, camera, start, 5) else panic("it's finished")
+  found = release_flight.widest_errors(model, camera, start, 5) else panic("it's finished")
   expect found.size == expected.size
   for orbit, error in expected {
     if error > 90 { expect found[orbit] > 90 } else { expect found[orbit].is_near(error, 0.05) }

@@ -6,7 +6,7 @@ import ./excerpt { RowLimit, most_rows }
 import ./report { Report, has_passing_design }
 import ./search
 import ./study
-import ./watch
+import ./release_flight
 
 const most_starts = 1_000_000
 
@@ -44,7 +44,7 @@ claim never uses files except [files.read]
 
 // Nothing is searched or flown outside a study.
 claim never uses search.find_rests except [study.study_all]
-claim never uses watch.widest_errors except [study.study_all]
+claim never uses release_flight.widest_errors except [study.study_all]
 
 // No study begins in air that's too thick to orbit in, or with too many designs or starts.
 claim before study.study_all(studied, starts) {

@@ -12,21 +12,21 @@ pub type Outcome =
   | never_settles(swing: Swing)
   | settles(after_orbits: Size, swing: Swing)
 
-pub spec fn stays_within(errors: [F64], degrees: F64) -> Bool {
+pub spec fn never_exceeds(errors: [F64], degrees: F64) -> Bool {
   every error in errors { not (error > degrees) }
 }
 
 pub fn Outcome.of(errors: [F64], max_error: F64) -> Outcome {
-  claim (result is :turns_over(_)) == not stays_within(errors, 90)
+  claim (result is :turns_over(_)) == not never_exceeds(errors, 90)
   claim if result is :turns_over(orbit) {
-    1 <= orbit <= errors.size and errors[orbit - 1] > 90 and stays_within(errors[..orbit - 1], 90)
+    1 <= orbit <= errors.size and errors[orbit - 1] > 90 and never_exceeds(errors[..orbit - 1], 90)
   }
 
   claim (result is :settles(_, _))
-    == (stays_within(errors, 90) and stays_within(errors.last_items(20), max_error))
+    == (never_exceeds(errors, 90) and never_exceeds(errors.last_items(20), max_error))
   claim if result is :settles(orbits, _) {
     orbits <= errors.size
-      and stays_within(errors[orbits..], max_error)
+      and never_exceeds(errors[orbits..], max_error)
       and (orbits == 0 or errors[orbits - 1] > max_error)
   }
 

@@ -11,7 +11,7 @@ const rounding = 1e-13
 
 const longest_turn = 0.5  // radians
 const shortest_turn = 1e-10
-const most_steps = 40
+const most_iterations = 40
 const sidestep = vec3(2e-6, 3e-6, 7e-6)
 
 // An attitude with no net twist.
@@ -79,10 +79,11 @@ fn across(vector: Vector, axis: Vector) -> Vector { vector - axis * axis.dot(vec
 // progress would trap many starts where the twist is small but never zero.
 fn newton(start: Attitude, scale: F64, measure: fn(Attitude, Vector) -> (Vector, Matrix)) -> Rest? {
   var attitude = start
-  for step in 0..most_steps {
+  for iteration in 0..most_iterations {
     // Right on a crease, the slope is a blend of both sides' that can lead away again. So if it's
     // slow to arrive, the slope is measured just to one side.
-    (twist, slope) = measure(attitude, if step < most_steps / 2 { origin } else { sidestep })
+    aside = if iteration < most_iterations / 2 { origin } else { sidestep }
+    (twist, slope) = measure(attitude, aside)
     parts = Decomposition(slope).solve(-twist, negligible * scale)
 
     // Each part is shortened by itself. In thick air the roll is held far more weakly than the

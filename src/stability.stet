@@ -1,7 +1,7 @@
 // Tests a balance against small disturbances.
 import math { tau }
 import ./attitude { Attitude }
-import ./disturbance
+import ./crease_flight
 import ./geometry { Matrix, matrix_of }
 import ./roots { Complex }
 import ./settling { Rest, is_loose }
@@ -95,7 +95,7 @@ fn doubling_orbits(rate: Complex) -> F64 { 2.0.ln() / (tau * rate.re) }
 spec fn is_seen_to_stay_small(model: Model, attitude: Attitude, slopes: [Matrix]) -> Bool {
   any orbits: F64 {
     orbits >= 1000
-      and disturbance.stays_small(model, attitude, slopes, coupling(model, attitude, 0), orbits)
+      and crease_flight.stays_small(model, attitude, slopes, coupling(model, attitude, 0), orbits)
   }
 }
 
@@ -118,7 +118,7 @@ fn is_false_alarm(model: Model, attitude: Attitude, slopes: [Matrix], growing: [
 
   orbits <= longest_flight
     and has_crease(model, slopes)
-    and disturbance.stays_small(model, attitude, slopes, coupling(model, attitude, 0), orbits)
+    and crease_flight.stays_small(model, attitude, slopes, coupling(model, attitude, 0), orbits)
 }
 
 spec fn has_growing_side(model: Model, attitude: Attitude) -> Bool {
@@ -146,7 +146,7 @@ pub fn assess(model: Model, rest: Rest) -> Stability {
   }
 
   // The other harm: it's said to double, though a flight saw its disturbances stay small.
-  claim if result is :grows(_) { disturbance.stays_small never returned true }
+  claim if result is :grows(_) { crease_flight.stays_small never returned true }
 
   slopes = slopes_around(model, rest.attitude)
   is_free =
@@ -171,6 +171,6 @@ pub fn assess(model: Model, rest: Rest) -> Stability {
 
   // The sides have raised one false alarm, so what they say of a loss of energy is flown too.
   draining = coupling(model, rest.attitude, trial_damping)
-  is_firm = disturbance.stays_small(model, rest.attitude, slopes, draining, shortest_flight)
+  is_firm = crease_flight.stays_small(model, rest.attitude, slopes, draining, shortest_flight)
   if is_firm { :stable } else { :fragile }
 }

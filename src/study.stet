@@ -4,7 +4,7 @@ import ./advice { always_aims_within, always_settles }
 import ./attitude { Attitude }
 import ./description { Description, Design }
 import ./geometry { Vector }
-import ./nudge
+import ./nudge_flight
 import ./search { find_rests }
 import ./settling { Rest }
 import ./stability { Stability, assess }
@@ -34,7 +34,7 @@ pub fn Study.was_flown(self) -> Bool { not @trials.is_empty() }
 const widest_stray = 10.0  // degrees of camera error
 
 spec fn survives_nudge(model: Model, camera: Vector, balance: Balance) -> Bool {
-  nudge.stays_within(model, camera, balance.attitude, 10) is some(true)
+  nudge_flight.survives(model, camera, balance.attitude, 10) is some(true)
 }
 
 // The harm: a team trusts a stable balance, and one nudge sends its camera away.
@@ -57,7 +57,7 @@ spec fn follows_small_disturbances(model: Model, camera: Vector, balance: Balanc
   linear = assess(model, Rest { attitude: balance.attitude, is_loose: balance.is_family })
   if balance.stability is :topples {
     linear is :stable | :fragile
-      and nudge.stays_within(model, camera, balance.attitude, 10) is some(false)
+      and nudge_flight.survives(model, camera, balance.attitude, 10) is some(false)
   } else {
     identical(balance.stability, linear)
   }
@@ -114,7 +114,7 @@ fn judge(model: Model, camera: Vector, rest: Rest) -> Balance {
   claim if fails {
     assess(model, rest) is :stable | :fragile
       and not (rest.attitude.aim_error(camera) > 90)
-      and nudge.stays_within(model, camera, rest.attitude, 10) is none
+      and nudge_flight.survives(model, camera, rest.attitude, 10) is none
   }
 
   var balance = Balance {
@@ -126,7 +126,7 @@ fn judge(model: Model, camera: Vector, rest: Rest) -> Balance {
 
   if balance.stability.is_stable() and not balance.is_upside_down() {
     survives =
-      nudge.stays_within(model, camera, rest.attitude, widest_stray) else fail OutOfRange.wobble
+      nudge_flight.survives(model, camera, rest.attitude, widest_stray) else fail OutOfRange.wobble
     if not survives { balance.stability = :topples }
   }
 

@@ -2,9 +2,9 @@
 import parallel
 import ./description { Description, Design, Release, State }
 import ./motion { Motion }
-import ./outcome { Outcome, last_orbits, stays_within }
+import ./outcome { Outcome, last_orbits, never_exceeds }
 import ./twist { Model, OutOfRange }
-import ./watch { widest_errors }
+import ./release_flight { widest_errors }
 
 // What became of each release at one density, in the order that they're listed.
 pub data Trial { density: F64, outcomes: List<Outcome> }
@@ -28,8 +28,8 @@ spec fn errors_from(
 // The harm is a flight that stops short, turns over, or is off target after its time is up.
 spec fn is_safe(errors: [F64], release: Release, max_error: F64) -> Bool {
   errors.size == release.within_orbits + 20
-    and stays_within(errors, 90)
-    and stays_within(errors[release.within_orbits..], max_error)
+    and never_exceeds(errors, 90)
+    and never_exceeds(errors[release.within_orbits..], max_error)
 }
 
 spec fn is_safe_from(

@@ -1,4 +1,5 @@
-// Flies a satellite from any motion, and watches its camera error in each orbit.
+// Flies a satellite from a release by the full equations, and records its widest camera error in
+// each orbit. Unlike the nudge's flight, it may start far from any balance, and already turning.
 import math { tau }
 import ./geometry { Vector }
 import ./motion { Motion, most_steps }
@@ -102,10 +103,10 @@ fn fly_orbit(model: Model, camera: Vector, start: Progress) -> Lap? {
   Lap { end: Progress { motion: now, step, steps_left }, widest }
 }
 
-spec data Flight { laps: List<Lap> }
+spec data Logbook { laps: List<Lap> }
 
 // Each orbit starts where the last one ended, and `errors` has the widest of each.
-spec fn Flight.gives(self, model: Model, camera: Vector, start: Motion, errors: [F64]) -> Bool {
+spec fn Logbook.gives(self, model: Model, camera: Vector, start: Motion, errors: [F64]) -> Bool {
   @laps.size == errors.size and every i, lap in @laps {
     identical(lap.widest, errors[i])
       and lap.is_flown(model, camera, if i == 0 { start } else { @laps[i - 1].end.motion })
@@ -122,7 +123,7 @@ pub fn widest_errors(
   limit: Size = most_steps,
 ) -> List<F64>? {
   claim if result is some(errors) {
-    any flight: Flight { flight.gives(model, camera, start, errors) }
+    any logbook: Logbook { logbook.gives(model, camera, start, errors) }
   }
 
   // It's flown for the whole time, unless it turns over.
@@ -137,7 +138,7 @@ pub fn widest_errors(
   step = 1e-6 / (1 + model.damping / model.inertia.determinant())
   var progress = Progress { motion: start, step, steps_left: limit }
   var errors = List<F64>()
-  spec var flown = Flight { laps: [] }
+  spec var flown = Logbook { laps: [] }
   for orbit in 0..orbits {
     invariant errors.size == orbit and flown.gives(model, camera, start, errors)
     invariant identical(
@@ -147,7 +148,7 @@ pub fn widest_errors(
 
     lap = try fly_orbit(model, camera, progress)
     errors.push(lap.widest)
-    spec flown = Flight { laps: flown.laps + [lap] }
+    spec flown = Logbook { laps: flown.laps + [lap] }
     prove flown.gives(model, camera, start, errors)
     if lap.widest > 90 { break }
     progress = lap.end

@@ -1,5 +1,5 @@
-// Nudges a satellite off a balance and flies it, to catch what the test of small disturbances
-// can't.
+// Nudges a satellite 1° off a balance and flies it by the full equations, to catch what the test of
+// small disturbances can't. It only asks whether the camera strays from where the balance aims it.
 import math { tau }
 import ./attitude { Attitude }
 import ./geometry { Vector, origin }
@@ -44,7 +44,7 @@ spec fn Flight.strays(self, camera: Vector, balance: Attitude, degrees: F64) -> 
 
 // Says whether the camera error stays within `degrees` of the balance's for the whole flight.
 // Returns none if the satellite wobbles too fast to follow.
-pub fn stays_within(
+pub fn survives(
   model: Model,
   camera: Vector,
   balance: Attitude,
@@ -52,11 +52,11 @@ pub fn stays_within(
   limit: Size = most_steps,
 ) -> Bool? {
   // It survives only by flying the whole time, and topples only by straying.
-  claim if result is some(survives) {
+  claim if result is some(survived) {
     any flight: Flight {
       flight.is_flown(model, balance)
-        and survives == not flight.strays(camera, balance, degrees)
-        and if survives { flight.stops[flight.stops.size - 1].left == 0 }
+        and survived == not flight.strays(camera, balance, degrees)
+        and if survived { flight.stops[flight.stops.size - 1].left == 0 }
     }
   }
 

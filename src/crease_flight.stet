@@ -1,5 +1,9 @@
-// Flies very small disturbances of a balance on a crease. A wobble keeps crossing from side to
-// side, so it needn't grow even though it would if one side's slope held all round.
+// Flies very small disturbances of a balance on a crease, where drag has another slope on each
+// side. A wobble keeps crossing from side to side, so it needn't grow even though it would if one
+// side's slope held all round.
+//
+// Unlike the nudge's and a release's flights, these never leave the balance by enough to matter. So
+// they take cheap steps of one length, with the twists of crease.stet and not the full equations.
 import math { tau }
 import random
 import ./attitude { Attitude }
@@ -57,7 +61,7 @@ fn Peak.exceeds(self, other: Peak, times: F64) -> Bool {
 type Course = stays_small | creeps | grows
 
 // Euler's equations near the balance are inertia θ'' + coupling θ' = twist(θ).
-type Flight {
+type Leapfrog {
   sectors: Sectors,
   coupling: Matrix,
   response: Matrix,  // the change in turning that a twist makes in one step
@@ -66,7 +70,7 @@ type Flight {
 }
 
 // This is the leapfrog rule, which neither feeds a wobble nor drains it.
-fn Flight.course(edit self, start: Disturbance) -> Course {
+fn Leapfrog.course(edit self, start: Disturbance) -> Course {
   var turn = start.turn, turning = start.turning, peaks = List<Peak>()
   for _ in 0..stretches {
     var peak = Peak { turn: 0, turning: 0 }
@@ -118,10 +122,10 @@ pub fn stays_small(
   resistance = model.inertia / step + coupling / 2
   response = resistance.inverse() else panic("a step has one solution")
 
-  var flight = Flight { sectors: Sectors(model, balance), coupling, response, step, steps }
+  var leapfrog = Leapfrog { sectors: Sectors(model, balance), coupling, response, step, steps }
   var all_creep = true
   for start in disturbances(balance) {
-    match flight.course(start) {
+    match leapfrog.course(start) {
       :grows => return false
       :stays_small => all_creep = false
       :creeps => {}

@@ -16,14 +16,14 @@ fn dart(density: F64, damping: F64) -> Model {
 
 test "heavy damping makes a flight short, in any air" {
   model = dart(each(1e-11, 1e-9, 1e-7), each(1e-2, 1.0, 1e3, 1e6))
-  expect stays_within(model, z_axis, facing(0, 0, 0), 1, limit: 2000) == true
+  expect survives(model, z_axis, facing(0, 0, 0), 1, limit: 2000) == true
 }
 
 test "heavy damping slows a fall, but doesn't hide it" {
-  expect stays_within(dart(0, 1e-2), z_axis, facing(0, 0, 0), 10) == false
-  expect stays_within(dart(0, 1e3), z_axis, facing(0, 0, 0), 10) == true
+  expect survives(dart(0, 1e-2), z_axis, facing(0, 0, 0), 10) == false
+  expect survives(dart(0, 1e3), z_axis, facing(0, 0, 0), 10) == true
 }
 
 test "a flight that can't be finished gives no answer" {
-  expect stays_within(dart(1e-7, 0), z_axis, facing(0, 0, 0), 10, limit: 2000) is none
+  expect survives(dart(1e-7, 0), z_axis, facing(0, 0, 0), 10, limit: 2000) is none
 }
