@@ -1,9 +1,11 @@
-// How a satellite turns over one step of a flight, by the full equations of motion.
+// How a satellite turns in one step of a flight, by the full equations of motion, and how long the
+// next step should be. The nudge's flight and a release's are both made of these steps.
 import ./attitude { Attitude }
 import ./geometry { Matrix, Vector, matrix_of }
 import ./twist { Model }
 
-// A wobble takes some 30 steps a swing, and this is about a minute's work on a few parts.
+// Any flight is given up after this many steps. A wobble takes some 30 a swing, and this is about a
+// minute's work on a few parts.
 pub const most_steps = 20_000_000
 
 // `turning` is relative to the orbit's axes, in the satellite's coordinates.
@@ -57,4 +59,43 @@ pub fn Motion.estimate(self, model: Model, slope: Matrix, time: F64) -> Estimate
 
 pub fn Estimate.corrected(self) -> Motion {
   Motion { attitude: @fine.attitude.turned(@turn / 3), turning: @fine.turning + @change / 3 }
+}
+
+// Returns the length of the step to try after one that made this error, whether or not it was kept.
+// The midpoint rule's error grows with the cube of the length, so the cube root would just meet the
+// tolerance. A step that misses it is wasted, so this takes 0.8 of that. One error is a poor guide
+// to a far different length, as when it's zero or comes from a crease, so a step can only double,
+// or shrink to a fifth.
+pub fn next_step(step: F64, error: F64, tolerance: F64) -> F64 {
+  step * (0.8 * (tolerance / error).cbrt()).clamp(0.2, 2)
+}
+
+// Where a step ended, as the claims about a flight see it.
+pub spec data Waypoint {
+  motion: Motion,
+  step: F64,        // its length
+  turn_error: F64,  // its estimated error, in radians
+  left: F64,        // the time that's then left to fly
+}
+
+pub spec data Path { points: List<Waypoint> }
+
+pub spec fn Path.starting(motion: Motion, duration: F64) -> Path {
+  Path { points: [Waypoint { motion, step: 0, turn_error: 0, left: duration }] }
+}
+
+pub spec fn Path.end(self) -> Waypoint { @points[@points.size - 1] }
+
+// Each step starts where the last one ended, and takes just its own length off the time.
+pub spec fn Path.is_flown(self, model: Model, slope: Matrix, start: Motion, duration: F64) -> Bool {
+  @points.size > 0
+    and identical(@points[0].motion, start)
+    and @points[0].left == duration
+    and every i in 1..@points.size {
+      (from, to) = (@points[i - 1], @points[i])
+      estimate = from.motion.estimate(model, slope, to.step)
+      identical(to.motion, estimate.corrected())
+        and identical(to.turn_error, estimate.turn.length())
+        and identical(to.left, from.left - to.step)
+    }
 }

@@ -2,7 +2,7 @@
 // each orbit. Unlike the nudge's flight, it may start far from any balance, and already turning.
 import math { tau }
 import ./geometry { Vector }
-import ./motion { Motion, most_steps }
+import ./motion { Motion, Path, Waypoint, most_steps, next_step }
 import ./twist { Model }
 
 // The error that a step may make: in radians of attitude, and as a share of the turning, or of the
@@ -26,37 +26,24 @@ data Lap { end: Progress, widest: F64 }
 // This has the sign of the camera error's rate of change.
 fn rise(now: Motion, camera: Vector) -> F64 { now.turning.dot(now.attitude.down().cross(camera)) }
 
-// The motion at the end of a step, the step's length, and the time that's then left in the orbit.
-spec data Stop { motion: Motion, step: F64, left: F64 }
-spec data Path { stops: List<Stop> }
-
-// Each step starts where the last one ended, has an estimated error of at most 0.00003°, and takes
-// just its own length off the orbit.
-spec fn Path.is_flown(self, model: Model, start: Motion) -> Bool {
-  @stops.size > 0
-    and identical(@stops[0].motion, start)
-    and @stops[0].left == tau
-    and every i in 1..@stops.size {
-      (from, to) = (@stops[i - 1], @stops[i])
-      estimate = from.motion.estimate(model, model.slope(start.attitude), to.step)
-      identical(to.motion, estimate.corrected())
-        and not (estimate.turn.length() > 0.00003.to_radians())
-        and identical(to.left, from.left - to.step)
-    }
+// It starts with one orbit to go, and no step's estimated error is over 0.00003°.
+spec fn is_orbit_from(path: Path, model: Model, start: Motion) -> Bool {
+  path.is_flown(model, model.slope(start.attitude), start, tau)
+    and every point in path.points { not (point.turn_error > 0.00003.to_radians()) }
 }
 
-spec fn Path.is_within(self, camera: Vector, degrees: F64) -> Bool {
-  every stop in @stops { not (stop.motion.attitude.aim_error(camera) > degrees) }
+spec fn aims_within(path: Path, camera: Vector, degrees: F64) -> Bool {
+  every point in path.points { not (point.motion.attitude.aim_error(camera) > degrees) }
 }
 
 // No step ends further off than the lap's widest, and only turning over cuts the orbit short.
 spec fn Lap.is_flown(self, model: Model, camera: Vector, start: Motion) -> Bool {
   opaque
   any path: Path {
-    path.is_flown(model, start)
-      and path.is_within(camera, @widest)
-      and identical(path.stops[path.stops.size - 1].motion, @end.motion)
-      and (@widest > 90 or path.stops[path.stops.size - 1].left == 0)
+    is_orbit_from(path, model, start)
+      and aims_within(path, camera, @widest)
+      and identical(path.end().motion, @end.motion)
+      and (@widest > 90 or path.end().left == 0)
   }
 }
 
@@ -67,11 +54,10 @@ fn fly_orbit(model: Model, camera: Vector, start: Progress) -> Lap? {
   slope = model.slope(start.motion.attitude)
   var now = start.motion, step = start.step, steps_left = start.steps_left
   var left = tau, widest = now.attitude.aim_error(camera)
-  spec var flown = Path { stops: [Stop { motion: now, step: 0, left }] }
+  spec var flown = Path.starting(now, left)
   while left != 0 and not (widest > 90) {
-    invariant flown.is_flown(model, start.motion) and flown.is_within(camera, widest)
-    invariant identical(flown.stops[flown.stops.size - 1].motion, now)
-    invariant identical(flown.stops[flown.stops.size - 1].left, left)
+    invariant is_orbit_from(flown, model, start.motion) and aims_within(flown, camera, widest)
+    invariant identical(flown.end().motion, now) and identical(flown.end().left, left)
 
     if steps_left == 0 { return none }
     steps_left -= 1
@@ -79,7 +65,8 @@ fn fly_orbit(model: Model, camera: Vector, start: Progress) -> Lap? {
     speed = 1 + now.turning.length()
     time = min(min(step, longest_turn / speed), left)
     estimate = now.estimate(model, slope, time)
-    error = max(estimate.turn.length(), estimate.change.length() / speed)
+    turn_error = estimate.turn.length()
+    error = max(turn_error, estimate.change.length() / speed)
     if error <= tolerance {
       next = estimate.corrected()
       widest = max(widest, next.attitude.aim_error(camera))
@@ -93,11 +80,12 @@ fn fly_orbit(model: Model, camera: Vector, start: Progress) -> Lap? {
 
       now = next
       left -= time
-      spec flown = Path { stops: flown.stops + [Stop { motion: now, step: time, left }] }
-      prove flown.is_flown(model, start.motion)
+      spec reached = Waypoint { motion: now, step: time, turn_error, left }
+      spec flown = Path { points: flown.points + [reached] }
+      prove is_orbit_from(flown, model, start.motion)
     }
 
-    step = time * (0.8 * (tolerance / error).cbrt()).clamp(0.2, 2)
+    step = next_step(time, error, tolerance)
   }
 
   Lap { end: Progress { motion: now, step, steps_left }, widest }
