@@ -1,4 +1,6 @@
-// Tests a balance against small disturbances.
+// Tests a balance against small disturbances. It works out their rates of growth on eight sides of
+// the balance. Where those sides differ, on a crease, a growing rate may mislead, so it's checked
+// by a flight.
 import math { tau }
 import ./attitude { Attitude }
 import ./crease_flight
@@ -92,6 +94,39 @@ fn is_growing(rate: Complex) -> Bool {
 
 fn doubling_orbits(rate: Complex) -> F64 { 2.0.ln() / (tau * rate.re) }
 
+fn rates_on_all_sides(
+  model: Model,
+  attitude: Attitude,
+  slopes: [Matrix],
+  extra_damping: F64,
+) -> List<Complex> {
+  slopes.flat_map(slope => rates(model, attitude, slope, extra_damping))
+}
+
+// Returns how many orbits a flight needs to check the `growing` rates, which may be too many to
+// fly.
+fn orbits_to_check(growing: [Complex], fastest: Complex) -> F64 {
+  claim not (result < 1000)
+
+  var orbits = shortest_flight
+  for rate in growing {
+    invariant not (orbits < 1000)
+
+    // A steady fall can keep to one side, so each needs time to show, however slow it is.
+    if rate.re == fastest.re or rate.im.abs() <= rate.re {
+      orbits = max(orbits, doublings_flown * doubling_orbits(rate))
+    }
+  }
+
+  orbits
+}
+
+spec fn has_growing_side(model: Model, attitude: Attitude, slopes: [Matrix]) -> Bool {
+  any slope in slopes {
+    any rate in rates(model, attitude, slope, 0) { is_growing(rate) }
+  }
+}
+
 spec fn is_seen_to_stay_small(model: Model, attitude: Attitude, slopes: [Matrix]) -> Bool {
   any orbits: F64 {
     orbits >= 1000
@@ -99,32 +134,56 @@ spec fn is_seen_to_stay_small(model: Model, attitude: Attitude, slopes: [Matrix]
   }
 }
 
-// `growing` are the rates that grow on some side of a balance. Says whether its disturbances are
-// seen to stay small all the same, as they can by crossing from side to side.
-fn is_false_alarm(model: Model, attitude: Attitude, slopes: [Matrix], growing: [Complex]) -> Bool {
-  claim if result { is_seen_to_stay_small(model, attitude, slopes) }
+// Whether small disturbances of a balance grow, and how that's known.
+type Growth =
+  | none_on_any_side
+  | none_in_flight        // One side's would grow, but they cross from side to side and stay small.
+  | doubles(orbits: F64)  // The figure is the worst side's.
 
-  fastest = growing.max_by(rate => rate.re) else return false
+// This is slow if a side grows on a crease, since it then flies for 1,000 to 10,000 orbits.
+fn growth_by_rates_or_flight(
+  model: Model,
+  attitude: Attitude,
+  slopes: [Matrix],
+  is_held: Bool,
+) -> Growth {
+  claim if result is :none_on_any_side and is_held { not has_growing_side(model, attitude, slopes) }
+  claim if result is :none_in_flight { is_seen_to_stay_small(model, attitude, slopes) }
+  claim if result is :doubles(_) { crease_flight.stays_small never returned true }
 
-  // A steady fall can keep to one side, so each needs time to show, however slow it is.
-  var orbits = shortest_flight
-  for rate in growing {
-    invariant not (orbits < 1000)
+  growing = rates_on_all_sides(model, attitude, slopes, 0)
+    .filter(rate => if is_held { is_growing(rate) } else { rate.re > slowest_loose_growth })
+  fastest = growing.max_by(rate => rate.re) else return :none_on_any_side
 
-    if rate.re == fastest.re or rate.im.abs() <= rate.re {
-      orbits = max(orbits, doublings_flown * doubling_orbits(rate))
-    }
+  orbits = orbits_to_check(growing, fastest)
+  can_fly = orbits <= longest_flight and has_crease(model, slopes)
+  if can_fly
+      and crease_flight.stays_small(model, attitude, slopes, coupling(model, attitude, 0), orbits) {
+    :none_in_flight
+  } else {
+    :doubles(doubling_orbits(fastest))
   }
-
-  orbits <= longest_flight
-    and has_crease(model, slopes)
-    and crease_flight.stays_small(model, attitude, slopes, coupling(model, attitude, 0), orbits)
 }
 
-spec fn has_growing_side(model: Model, attitude: Attitude) -> Bool {
-  any slope in slopes_around(model, attitude) {
-    any rate in rates(model, attitude, slope, 0) { is_growing(rate) }
-  }
+// Says whether disturbances would grow with a little more damping. If the sides were already wrong
+// about this balance's `growth`, their word isn't taken for that, and it's flown for 1,000 orbits.
+fn grows_if_it_loses_energy(
+  model: Model,
+  attitude: Attitude,
+  slopes: [Matrix],
+  growth: Growth,
+) -> Bool {
+  if not rates_on_all_sides(model, attitude, slopes, trial_damping).any(is_growing) { return false }
+  if growth is not :none_in_flight { return true }
+
+  draining = coupling(model, attitude, trial_damping)
+  not crease_flight.stays_small(model, attitude, slopes, draining, shortest_flight)
+}
+
+// Says whether a turn about any axis meets a twist, on every side.
+fn is_held_all_round(model: Model, rest: Rest, slopes: [Matrix]) -> Bool {
+  not rest.is_loose
+    and not slopes.any(slope => is_loose(model.relative_slope(rest.attitude, slope)))
 }
 
 pub fn assess(model: Model, rest: Rest) -> Stability {
@@ -135,42 +194,28 @@ pub fn assess(model: Model, rest: Rest) -> Stability {
 
   // The harm: it's called stable, though a disturbance to one side meets no twist, or it grows on
   // one side and no long flight has seen it stay small.
+  spec sides = slopes_around(model, rest.attitude)
   claim if result is :stable | :fragile {
-    every slope in slopes_around(model, rest.attitude) {
-      not is_loose(model.relative_slope(rest.attitude, slope))
-    }
+    every slope in sides { not is_loose(model.relative_slope(rest.attitude, slope)) }
   }
 
-  claim if result is :stable | :fragile and has_growing_side(model, rest.attitude) {
-    is_seen_to_stay_small(model, rest.attitude, slopes_around(model, rest.attitude))
+  claim if result is :stable | :fragile and has_growing_side(model, rest.attitude, sides) {
+    is_seen_to_stay_small(model, rest.attitude, sides)
   }
 
   // The other harm: it's said to double, though a flight saw its disturbances stay small.
   claim if result is :grows(_) { crease_flight.stays_small never returned true }
 
   slopes = slopes_around(model, rest.attitude)
-  is_free =
-    rest.is_loose or slopes.any(slope => is_loose(model.relative_slope(rest.attitude, slope)))
-  growing = slopes
-    .flat_map(slope => rates(model, rest.attitude, slope, 0))
-    .filter(rate => if is_free { rate.re > slowest_loose_growth } else { is_growing(rate) })
-
-  if growing.max_by(rate => rate.re) is some(fastest)
-      and not is_false_alarm(model, rest.attitude, slopes, growing) {
-    return :grows(doubling_orbits(fastest))
+  is_held = is_held_all_round(model, rest, slopes)
+  growth = growth_by_rates_or_flight(model, rest.attitude, slopes, is_held)
+  if growth is :doubles(orbits) {
+    :grows(orbits)
+  } else if not is_held {
+    :drifts
+  } else if grows_if_it_loses_energy(model, rest.attitude, slopes, growth) {
+    :fragile
+  } else {
+    :stable
   }
-
-  if is_free { return :drifts }
-
-  // So a balance that gets this far with a growing side was flown.
-  prove if has_growing_side(model, rest.attitude) { not growing.is_empty() }
-
-  damped = slopes.flat_map(slope => rates(model, rest.attitude, slope, trial_damping))
-  if not damped.any(is_growing) { return :stable }
-  if growing.is_empty() { return :fragile }
-
-  // The sides have raised one false alarm, so what they say of a loss of energy is flown too.
-  draining = coupling(model, rest.attitude, trial_damping)
-  is_firm = crease_flight.stays_small(model, rest.attitude, slopes, draining, shortest_flight)
-  if is_firm { :stable } else { :fragile }
 }

@@ -120,8 +120,7 @@ fn rest_near(model: Model, yaw: F64) -> Rest {
 fn verdict_and_worst_side(blocks: [Block], density: F64, yaw: F64) -> (Stability, F64) {
   model = Model(Body(blocks), air(density))
   rest = rest_near(model, yaw)
-  sides =
-    slopes_around(model, rest.attitude).flat_map(slope => rates(model, rest.attitude, slope, 0))
+  sides = rates_on_all_sides(model, rest.attitude, slopes_around(model, rest.attitude), 0)
   (assess(model, rest), sides.filter(is_growing).map(doubling_orbits).min() else panic("one grows"))
 }
 
@@ -141,7 +140,7 @@ test "a side's growth is checked unless it takes over 1,000 orbits to double" {
   expect found == if is_checked { :stable } else { :grows(worst) }
 }
 
-test "after a false alarm, a balance needs to keep its energy just if damping would topple it" {
+test "a balance that a flight shows to be stable needs its energy just if damping would topple it" {
   set_time_limit(120s)
   slanted: List<Block> = [
     block([0.155, 0.1, 0.231], [0, 0, 0], 4.65),
