@@ -23,7 +23,7 @@ data Sample { attitude: Attitude, twist: F64 }
 
 fn sample_near(model: Model, start: Attitude, axis: Vector) -> Sample? {
   attitude = try settle_across(model, start, axis)
-  Sample { attitude, twist: model.relative(attitude, model.net_twist(attitude)).dot(axis) }
+  Sample { attitude, twist: model.relative_twist(attitude).dot(axis) }
 }
 
 fn Sample.opposes(self, other: Sample) -> Bool {
@@ -65,17 +65,17 @@ fn Sample.is_beside(self, rest: Rest) -> Bool {
 pub fn rests_around(model: Model, rests: [Rest]) -> List<Rest> {
   claim every rest in result { is_balanced(model, rest.attitude) and not rest.is_loose }
 
-  firm = rests.filter(rest => not rest.is_loose)
+  held = rests.filter(rest => not rest.is_loose)
   var passed = List<Sample>(), found = List<Rest>()
   for rest in rests {
-    hold = Decomposition(model.relative_slope(rest.attitude, model.slope(rest.attitude)))
+    hold = Decomposition(model.hold(rest.attitude))
     if hold.smallest_value() > faint or passed.any(sample => sample.is_beside(rest)) { continue }
 
     axis = hold.weakest_input()
     samples = samples_around(model, rest.attitude, axis)
     for i in 1..samples.size {
       (from, to) = (samples[i - 1], samples[i])
-      is_known = firm.any(known => from.is_beside(known) and to.is_beside(known))
+      is_known = held.any(known => from.is_beside(known) and to.is_beside(known))
       if is_known or not from.opposes(to) { continue }
 
       between = rest_between(model, axis, from, to) else continue

@@ -10,7 +10,7 @@ import ./twist { Model }
 const stride = 2.0.to_radians()
 
 // A hold of this share of the largest twist is clearly not loose.
-const firm = 1e-6
+const clear_hold = 1e-6
 
 // About this many balances look for every family that they're joined to. Of any more, each only has
 // to be joined to a neighbor.
@@ -131,9 +131,9 @@ fn earlier_members(model: Model, rests: [Rest]) -> List<Size?> {
 }
 
 // Says whether a turn is mostly about a balance's loose axes. A square satellite's other families
-// have its long axis tilted by 90°, and over 0.7 of any turn to those is firmly held.
+// have its long axis tilted by 90°, and over 0.7 of any turn to those is clearly held.
 fn is_along(hold: Decomposition, turn: Vector) -> Bool {
-  hold.strong_part(turn, firm).length() <= max(stride, 0.6 * turn.length())
+  hold.strong_part(turn, clear_hold).length() <= max(stride, 0.6 * turn.length())
 }
 
 // Returns the labels of the families that the next balance to be labeled is joined to. It walks
@@ -163,7 +163,7 @@ fn joined_families(model: Model, rests: [Rest], labels: [Int], scouts: [Size]) -
   }
 
   // A walk that's across the family is slow and nearly always fails, so it's only a last resort.
-  hold = Decomposition(model.relative_slope(attitude, model.slope(attitude)))
+  hold = Decomposition(model.hold(attitude))
   for wants_along in [true, false] {
     joined = nearest.filter_map((label, member) => {
       goal = rests[member].attitude

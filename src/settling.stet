@@ -37,7 +37,7 @@ pub fn is_balanced(model: Model, attitude: Attitude) -> Bool {
     and model.relative(attitude, twist).length() <= negligible
 }
 
-// `scale` is the largest twist, which is 1 for a relative slope.
+// `scale` is the largest twist, which is 1 for a hold or any other relative slope.
 pub fn is_loose(slope: Matrix, scale: F64 = 1) -> Bool {
   Decomposition(slope).smallest_value() <= negligible * scale
 }
@@ -53,8 +53,7 @@ pub fn settle(model: Model, start: Attitude) -> Rest? {
   // Beside strong drag, gravity's hold on the roll looks like none, so that's weighed by itself.
   if rest.is_loose {
     rest = try newton(rest.attitude, 1, (attitude, aside) => {
-      twist = model.relative(attitude, model.net_twist(attitude))
-      (twist, model.relative_slope(attitude, model.slope(attitude, aside)))
+      (model.relative_twist(attitude), model.hold(attitude, aside))
     })
   }
 
@@ -64,9 +63,8 @@ pub fn settle(model: Model, start: Attitude) -> Rest? {
 // Cancels all of the twist but its part about `axis`, a unit vector, and doesn't turn about that.
 pub fn settle_across(model: Model, start: Attitude, axis: Vector) -> Attitude? {
   rest = try newton(start, 1, (attitude, aside) => {
-    twist = model.relative(attitude, model.net_twist(attitude))
-    slope = model.relative_slope(attitude, model.slope(attitude, aside))
-    (across(twist, axis), matrix_of(turn => across(slope.apply(across(turn, axis)), axis)))
+    (twist, hold) = (model.relative_twist(attitude), model.hold(attitude, aside))
+    (across(twist, axis), matrix_of(turn => across(hold.apply(across(turn, axis)), axis)))
   })
 
   rest.attitude

@@ -128,3 +128,14 @@ pub fn Model.relative(self, attitude: Attitude, twist: Vector) -> Vector {
 pub fn Model.relative_slope(self, attitude: Attitude, slope: Matrix) -> Matrix {
   matrix_of(turn => @relative(attitude, slope.apply(turn)))
 }
+
+pub fn Model.relative_twist(self, attitude: Attitude) -> Vector {
+  @relative(attitude, @net_twist(attitude))
+}
+
+// Returns the twist that meets each small turn from an attitude, as a share of the largest. A
+// balance is loose if that's next to none about some axis, and held if it isn't. `aside` is as for
+// `slope`.
+pub fn Model.hold(self, attitude: Attitude, aside: Vector = origin) -> Matrix {
+  @relative_slope(attitude, @slope(attitude, aside))
+}
