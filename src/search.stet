@@ -1,4 +1,6 @@
-// Finds a satellite's balances by settling from many attitudes, and lists each of them once.
+// Finds a satellite's balances, and lists each of them once. It settles from many starts, merges
+// the repeats, and keeps one member of each family. Then it adds the balances that starts can step
+// over, which lie round a faintly held axis.
 import math { tau }
 import parallel
 import extra/space { Quat }
@@ -135,9 +137,9 @@ fn distinct_rests(model: Model, starts: [Attitude]) -> List<Rest> {
 }
 
 proof fn repeats_ignore_order(rests: [Rest], others: [Rest]) {
-  require is_permutation(rests, others), has_no_repeats(others)
+  require is_permutation(rests, others)
 
-  claim has_no_repeats(rests)
+  claim if has_no_repeats(others) { has_no_repeats(rests) }
 
   prove every a in others {
     every b in others {
@@ -146,58 +148,61 @@ proof fn repeats_ignore_order(rests: [Rest], others: [Rest]) {
   }
 }
 
-// Returns the balances that the starts lead to, with just one of each family.
-fn first_rests(model: Model, camera: Vector, starts: [Attitude]) -> List<Rest> {
-  claim has_no_repeats(result)
-  claim every rest in result { is_balanced(model, rest.attitude) }
-
-  // Each rotation that was found is listed, or else a member of its family that aims no worse.
-  spec distinct = distinct_rests(model, starts)
-  claim every rest in distinct {
-    any kept in result {
-      identical(kept, rest)
-        or (is_one_family(model, distinct, kept, rest)
-          and not (kept.attitude.aim_error(camera) > rest.attitude.aim_error(camera)))
+fn sort_by_aim(edit rests: List<Rest>, camera: Vector) {
+  claim is_permutation(rests, old rests)
+  claim if has_no_repeats(old rests) { has_no_repeats(rests) }
+  claim every j in 0..rests.size {
+    every i in 0..j {
+      not (rests[i].attitude.aim_error(camera) > rests[j].attitude.aim_error(camera))
     }
   }
 
+  spec unsorted = rests
+  rests.sort_by(rest => rest.attitude.aim_error(camera))
+  proof repeats_ignore_order(rests, unsorted)
+}
+
+// Each balance that was `found` is listed, or else a member of its family that aims no worse.
+spec fn loses_none(model: Model, camera: Vector, found: [Rest], listed: [Rest]) -> Bool {
+  every rest in found {
+    any kept in listed {
+      identical(kept, rest)
+        or (is_one_family(model, found, kept, rest)
+          and not (kept.attitude.aim_error(camera) > rest.attitude.aim_error(camera)))
+    }
+  }
+}
+
+// Returns the balances that the starts lead to, with just the best aim of each family.
+fn rests_from_starts(model: Model, camera: Vector, starts: [Attitude]) -> List<Rest> {
+  claim has_no_repeats(result)
+  claim every rest in result { is_balanced(model, rest.attitude) }
+  claim loses_none(model, camera, distinct_rests(model, starts), result)
+
   var found = distinct_rests(model, starts)
-  found.sort_by(rest => rest.attitude.aim_error(camera))
-  proof repeats_ignore_order(found, distinct)
-  proof families_ignore_order(model, found, distinct)
+  sort_by_aim(edit found, camera)
+  proof families_ignore_order(model, found, distinct_rests(model, starts))
 
   thin_out(model, found)
 }
 
-// Returns the balances that are found, with the one that aims the camera best first.
+// Returns every balance that's found, with the one that aims the camera best first.
 pub fn find_rests(model: Model, camera: Vector, starts: [Attitude]) -> List<Rest> {
   claim has_no_repeats(result)
   claim every rest in result { is_balanced(model, rest.attitude) }
+  claim loses_none(model, camera, distinct_rests(model, starts), result)
 
-  // Each rotation that was found is listed, or else a member of its family that aims no worse.
-  spec distinct = distinct_rests(model, starts)
-  claim every rest in distinct {
-    any kept in result {
-      identical(kept, rest)
-        or (is_one_family(model, distinct, kept, rest)
-          and not (kept.attitude.aim_error(camera) > rest.attitude.aim_error(camera)))
-    }
-  }
-
-  // So is each one that lies round a faint axis from those, and its twin.
-  claim every rest in rests_around(model, first_rests(model, camera, starts)) {
+  // Each balance that lies round a faint axis from those is listed too, and so is its twin.
+  claim every rest in rests_around(model, rests_from_starts(model, camera, starts)) {
     has_rotation(result, rest) and has_twin(model, result, rest)
   }
 
-  var found = first_rests(model, camera, starts)
+  var found = rests_from_starts(model, camera, starts)
   missed = rests_around(model, found)
   merge(edit found, missed)
   merge(edit found, twins(model, missed))
+  prove every rest in missed { has_twin(model, found, rest) }
 
-  spec unsorted = found
-  prove every rest in missed { has_twin(model, unsorted, rest) }
-  found.sort_by(rest => rest.attitude.aim_error(camera))
-  proof repeats_ignore_order(found, unsorted)
-
+  sort_by_aim(edit found, camera)
   found
 }
