@@ -1,5 +1,18 @@
 // A symmetric satellite can balance all the way round an axis. The search then lands on hundreds of
 // points of one family, which this reduces to one.
+//
+// Two loose balances are in one family if a walk gets from one to the other by way of loose
+// balances. Walks are slow, so the plan is to take few of them:
+//
+// 1. A balance's label stands for its family, and is the position of that family's first member.
+//    The balances are labeled in order, and just those whose label is their own position are kept.
+// 2. A scout is a loose balance that looks for its family, by walking toward the nearest scout of
+//    each family so far. If it reaches none, it starts a family. If it reaches several, they become
+//    one.
+// 3. Among a few thousand balances, every loose one is a scout. Among more, only an even sample has
+//    to be. The others are sorted into regions, and each walks to the nearest earlier one in its
+//    region and takes its label. Those walks are short, and run on all cores. One that fails makes
+//    a scout.
 import parallel
 import ./attitude { Attitude }
 import ./geometry { Vector, yaw_pitch_roll }
@@ -12,12 +25,11 @@ const stride = 2.0.to_radians()
 // A hold of this share of the largest twist is clearly not loose.
 const clear_hold = 1e-6
 
-// About this many balances look for every family that they're joined to. Of any more, each only has
-// to be joined to a neighbor.
+// The even sample of scouts has this many at most.
 const most_scouts = 4096
 
-// Neighbors are sought in regions of this size. They're measured from an attitude that's square to
-// nothing, so that no family lies along a border.
+// Regions are measured from an attitude that's square to nothing, so that no family lies along a
+// border.
 const region_size = 0.4  // radians
 const landmark = Attitude { rotation: yaw_pitch_roll(17, 29, 41) }
 
@@ -136,49 +148,62 @@ fn is_along(hold: Decomposition, turn: Vector) -> Bool {
   hold.strong_part(turn, clear_hold).length() <= max(stride, 0.6 * turn.length())
 }
 
-// Returns the labels of the families that the next balance to be labeled is joined to. It walks
-// toward each one's nearest scout.
-fn joined_families(model: Model, rests: [Rest], labels: [Int], scouts: [Size]) -> List<Int> {
-  require labels.size < rests.size
-  proved require rests[labels.size].is_loose
+// Returns the scout of each family that's nearest to `attitude`.
+fn nearest_scouts(attitude: Attitude, rests: [Rest], labels: [Int], scouts: [Size]) -> List<Size> {
+  claim every scout in result { scouts.has(scout) }
+
+  var by_label = Map<Int, Size>()
+  for scout in scouts {
+    invariant every _, nearest in by_label { scouts.has(nearest) }
+
+    edit nearest = by_label.get_or_insert(labels[scout], scout)
+    if attitude.closeness(rests[scout].attitude) > attitude.closeness(rests[nearest].attitude) {
+      nearest = scout
+    }
+  }
+
+  by_label.values()
+}
+
+// Returns those of the `goals` that a walk from `start` reaches. A walk that's across its family is
+// slow and nearly always fails, so those are only tried if none along it arrives.
+fn reached_goals(model: Model, start: Attitude, rests: [Rest], goals: [Size]) -> List<Size> {
+  claim every goal in result {
+    goals.has(goal) and is_joined(model, start, rests[goal].attitude)
+  }
+
+  hold = Decomposition(model.hold(start))
+  along = goals.filter(goal => is_along(hold, start.turn_to(rests[goal].attitude)))
+  reached = along.filter(goal => is_joined(model, start, rests[goal].attitude))
+  if not reached.is_empty() { return reached }
+
+  across = goals.filter(goal => not is_along(hold, start.turn_to(rests[goal].attitude)))
+  across.filter(goal => is_joined(model, start, rests[goal].attitude))
+}
+
+// Returns the labels of the families that a new scout is joined to.
+fn joined_families(
+  model: Model,
+  rests: [Rest],
+  labels: [Int],
+  scouts: [Size],
+  new_scout: Rest,
+) -> List<Int> {
+  proved require new_scout.is_loose and any rest in rests { identical(rest, new_scout) }
+  proved require labels.size <= rests.size
   proved require every scout in scouts { scout < labels.size and rests[scout].is_loose }
 
   claim every label in result {
     any member in 0..labels.size {
-      labels[member] == label and is_one_family(model, rests, rests[member], rests[labels.size])
+      labels[member] == label and is_one_family(model, rests, rests[member], new_scout)
     }
   }
 
-  attitude = rests[labels.size].attitude
-  var nearest = Map<Int, Size>()
-  for scout in scouts {
-    invariant every family, member in nearest {
-      member < labels.size and labels[member] == family and rests[member].is_loose
-    }
-
-    edit member = nearest.get_or_insert(labels[scout], scout)
-    if attitude.closeness(rests[scout].attitude) > attitude.closeness(rests[member].attitude) {
-      member = scout
-    }
-  }
-
-  // A walk that's across the family is slow and nearly always fails, so it's only a last resort.
-  hold = Decomposition(model.hold(attitude))
-  for wants_along in [true, false] {
-    joined = nearest.filter_map((label, member) => {
-      goal = rests[member].attitude
-      is_tried = is_along(hold, attitude.turn_to(goal)) == wants_along
-      if is_tried and is_joined(model, attitude, goal) { some(label) } else { none }
-    })
-
-    if not joined.is_empty() { return joined }
-  }
-
-  []
+  goals = nearest_scouts(new_scout.attitude, rests, labels, scouts)
+  reached_goals(model, new_scout.attitude, rests, goals).map(scout => labels[scout])
 }
 
-// Returns a number for each balance's family, which is the position of its first member. One that
-// stands alone has its own position.
+// Returns each balance's label. One that stands alone has its own position.
 fn label_families(model: Model, rests: [Rest]) -> List<Int> {
   claim result.size == rests.size and is_labeled_well(model, rests, result)
 
@@ -194,8 +219,8 @@ fn label_families(model: Model, rests: [Rest]) -> List<Int> {
     } else if members[index] is some(earlier) {
       labels.push(labels[earlier])
     } else {
-      // This balance may turn out to join several families that had seemed to be apart.
-      joined = joined_families(model, rests, labels, scouts)
+      // This scout may turn out to join several families that had seemed to be apart.
+      joined = joined_families(model, rests, labels, scouts, rests[index])
       first = joined.min() else index
       if joined.size > 1 {
         labels = labels.map(label => if joined.has(label) { first } else { label })
