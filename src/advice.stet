@@ -4,9 +4,8 @@ import ./study { Balance, Study, Survey }
 import ./trial { flights_settled }
 
 pub data Recommendation {
-  choice: Size,         // its position among the studies
-  worst_error: F64,     // the camera's error at the density where it's largest, in degrees
-  traps: List<Survey>,  // for each density, the stable balances that miss the target
+  choice: Size,      // its position among the studies
+  worst_error: F64,  // the camera's error at the density where it's largest, in degrees
 }
 
 pub spec fn holds_still(balance: Balance) -> Bool { balance.stability is :stable | :fragile }
@@ -14,6 +13,9 @@ pub spec fn holds_still(balance: Balance) -> Bool { balance.stability is :stable
 pub spec fn can_aim_within(survey: Survey, degrees: F64) -> Bool {
   any balance in survey.balances { holds_still(balance) and balance.aim_error <= degrees }
 }
+
+// No camera error is over 180°, so that limit leaves no stable balance out.
+spec fn has_stable_balance(survey: Survey) -> Bool { can_aim_within(survey, 180) }
 
 pub spec fn always_aims_within(study: Study, degrees: F64) -> Bool {
   study.surveys.size > 0 and (every survey in study.surveys { can_aim_within(survey, degrees) })
@@ -53,21 +55,33 @@ spec fn is_in(survey: Survey, balance: Balance) -> Bool {
   any listed in survey.balances { identical(listed, balance) }
 }
 
+spec fn is_best_stable(survey: Survey, best: Balance) -> Bool {
+  holds_still(best)
+    and is_in(survey, best)
+    and can_aim_within(survey, best.aim_error)
+    and (every other in survey.balances {
+      not (holds_still(other) and other.aim_error < best.aim_error)
+    })
+}
+
 // Returns the stable balance that aims the camera best, if its error is at most `limit`.
 pub fn best_aim(survey: Survey, limit: F64) -> Balance? {
   claim (result is not none) == can_aim_within(survey, limit)
-  claim if result is some(best) { holds_still(best) and is_in(survey, best) }
-  claim if result is some(best) {
-    best.aim_error <= limit
-      and can_aim_within(survey, best.aim_error)
-      and (every other in survey.balances {
-        not (holds_still(other) and other.aim_error < best.aim_error)
-      })
-  }
+  claim if result is some(best) { is_best_stable(survey, best) and best.aim_error <= limit }
 
   survey.balances
     .filter(balance => balance.stability.is_stable() and balance.aim_error <= limit)
     .min_by(balance => balance.aim_error)
+}
+
+const straight_up = 180.0  // the largest camera error that there is, in degrees
+
+// Returns the stable balance that aims the camera best, however far off that is.
+pub fn best_stable(survey: Survey) -> Balance? {
+  claim (result is not none) == has_stable_balance(survey)
+  claim if result is some(best) { is_best_stable(survey, best) }
+
+  best_aim(survey, straight_up)
 }
 
 // Returns the largest of the densities' best errors, or none if any of them is over the limit.
@@ -102,7 +116,8 @@ pub fn score(study: Study, limit: F64) -> F64? {
   if settles { worst_error(study, limit) } else { none }
 }
 
-// Returns the stable balances in which the satellite could be stuck with its camera off target.
+// For each density, returns the stable balances in which it could be stuck with its camera off
+// target.
 pub fn traps(study: Study, camera: Camera) -> List<Survey> {
   claim shows_every_upside_down(result, study)
   claim every i, survey in study.surveys {
@@ -130,7 +145,6 @@ pub fn recommend(studies: [Study], camera: Camera) -> Recommendation? {
     advice.choice < studies.size
       and passes_within(studies[advice.choice], camera.max_error_deg)
       and always_aims_within(studies[advice.choice], advice.worst_error)
-      and shows_every_upside_down(advice.traps, studies[advice.choice])
   }
 
   // No other design that settles does better at its own worst density.
@@ -145,10 +159,6 @@ pub fn recommend(studies: [Study], camera: Camera) -> Recommendation? {
   // Every earlier design does worse.
   claim if result is some(advice) {
     every study in studies[..advice.choice] { not passes_within(study, advice.worst_error) }
-  }
-
-  claim if result is some(advice) {
-    identical(advice.traps, traps(studies[advice.choice], camera))
   }
 
   // The harm: the team flies it, and at some density it can only tumble or look away from Earth.
@@ -172,27 +182,30 @@ pub fn recommend(studies: [Study], camera: Camera) -> Recommendation? {
   }
 
   (choice, least) = try best
-  Recommendation { choice, worst_error: least, traps: traps(studies[choice], camera) }
+  Recommendation { choice, worst_error: least }
 }
 
 spec fn densities_failed(study: Study, degrees: F64) -> Int {
   study.surveys.count(survey => not can_aim_within(survey, degrees))
 }
 
+spec fn densities_unstable(study: Study) -> Int {
+  study.surveys.count(survey => not has_stable_balance(survey))
+}
+
 // At some density, the best stable balance is more than `degrees` off.
 spec fn misses_by_over(study: Study, degrees: F64) -> Bool {
   any survey in study.surveys {
-    best_aim(survey, 180) is some(best) and best.aim_error > degrees
+    best_stable(survey) is some(best) and best.aim_error > degrees
   }
 }
 
-// Every error is within 180°, so a density fails that limit only by having no stable balance.
 spec fn is_as_close(study: Study, other: Study, camera: Camera) -> Bool {
   limit = camera.max_error_deg
   if densities_failed(study, limit) != densities_failed(other, limit) {
     densities_failed(study, limit) < densities_failed(other, limit)
-  } else if densities_failed(study, 180) != densities_failed(other, 180) {
-    densities_failed(study, 180) < densities_failed(other, 180)
+  } else if densities_unstable(study) != densities_unstable(other) {
+    densities_unstable(study) < densities_unstable(other)
   } else if flights_settled(study.trials) != flights_settled(other.trials) {
     flights_settled(study.trials) > flights_settled(other.trials)
   } else {
@@ -220,7 +233,7 @@ pub fn closest(studies: [Study], camera: Camera) -> Size? {
   studies.find_min_by(
     study => (
       study.surveys.count(survey => best_aim(survey, camera.max_error_deg) is none),
-      study.surveys.count(survey => best_aim(survey, 180) is none),
+      study.surveys.count(survey => best_stable(survey) is none),
       -flights_settled(study.trials),
       worst_stable_error(study),
     )
@@ -232,5 +245,5 @@ fn worst_stable_error(study: Study) -> F64 {
   claim not result.is_nan()
   claim every degrees: F64 { misses_by_over(study, degrees) == (result > degrees) }
 
-  study.surveys.filter_map(survey => best_aim(survey, 180)?.aim_error).max() else -F64.infinity()
+  study.surveys.filter_map(survey => best_stable(survey)?.aim_error).max() else -F64.infinity()
 }

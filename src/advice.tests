@@ -45,7 +45,7 @@ test "nothing is recommended on no evidence" {
   expect recommend([], camera) is none and recommend([study_of([])], camera) is none
 }
 
-test "every stable balance that misses the target comes with the recommendation" {
+test "every stable balance that misses the target is a trap, even in a design that passes" {
   thin: List<Balance> = [
     found(1),
     found(90),
@@ -53,9 +53,11 @@ test "every stable balance that misses the target comes with the recommendation"
     found(179, :grows(1)),
     found(180),
   ]
-  advice = recommend([study_of([thin, [found(2)]])], camera) else panic("it passes")
-  expect advice.traps.map(survey => survey.balances.size) == [3, 0]
-  expect advice.traps[0].balances.map(trap => trap.is_upside_down()) == [false, true, true]
+  passing = study_of([thin, [found(2)]])
+  off_target = traps(passing, camera)
+  expect recommend([passing], camera) is not none
+  expect off_target.map(survey => survey.balances.size) == [3, 0]
+  expect off_target[0].balances.map(trap => trap.is_upside_down()) == [false, true, true]
 }
 
 test "the closest design passes at the most densities, and then aims best" {

@@ -1,6 +1,6 @@
 // What the command prints. The verdict comes last, where it stays on the screen.
 import math { tau }
-import ./advice { best_aim, holds_still, passes_within }
+import ./advice { best_aim, best_stable, holds_still, passes_within }
 import ./description { Camera, Description }
 import ./excerpt { RowLimit }
 import ./study { Study, Survey }
@@ -75,12 +75,13 @@ pub fn Report.new(satellite: Description, studies: [Study], limit: RowLimit? = n
 
   if shown.was_flown() { sections.push(flights(satellite, shown)) }
 
-  if recommendation is some(chosen) {
-    sections += [endorsement(shown, chosen.worst_error, camera), warning(chosen.traps, limit)]
+  verdict = if recommendation is some(chosen) {
+    endorsement(shown, chosen.worst_error, camera)
   } else {
-    sections += [refusal(shown, studies.size, camera), warning(advice.traps(shown, camera), limit)]
+    refusal(shown, studies.size, camera)
   }
 
+  sections += [verdict, warning(advice.traps(shown, camera), limit)]
   Report { sections, has_recommendation: recommendation is not none }
 }
 
@@ -147,7 +148,7 @@ fn design_row(satellite: Description, study: Study, is_chosen: Bool) -> List<Tex
 
   var row = [study.design.boom_length, study.design.trim_mass].filter_map(x => x.map(number))
   for survey in study.surveys {
-    row.push(best_aim(survey, 180).map(best => degrees(best.aim_error)) else "none")
+    row.push(best_stable(survey).map(best => degrees(best.aim_error)) else "none")
   }
 
   if satellite.releases() is not none { row.push(tally(study)) }
@@ -228,7 +229,7 @@ fn shortfall(survey: Survey, camera: Camera) -> Text {
     "a balance is on target, but nothing holds it about one axis. Try a less symmetric shape"
   } else if not on_target.is_empty() {
     "disturbances grow in every balance that's on target"
-  } else if best_aim(survey, 180) is some(best) {
+  } else if best_stable(survey) is some(best) {
     "the best stable balance is {degrees(best.aim_error)} off"
   } else {
     "no balance that was found is on target, or stable"
