@@ -8,14 +8,18 @@ import ./geometry { Rotation, Vector, origin, x_axis, y_axis, yaw_pitch_roll, z_
 import ./motion { Motion }
 import ./twist { Conditions, Orbit }
 
+// A `where` can't share its message, so those for these limits give just the name of a row here.
+table Limit        | message: LogLine {
+  too_thick        | "can be 1e-9 kg/m³ at most, or the air is too thick to orbit in"
+  too_many_designs | "asks for too many designs: the limit is 10000"
+}
+
 type Positive = F64 where it > 0, "must be more than 0"
 type Amount = F64 where it >= 0, "can't be negative"
 type Count = Int where it >= 1, "must be at least 1"
 type ErrorLimit = F64 where 0 < it < 90, "must be more than 0 and less than 90"
 
-type Density = Amount
-  where it <= 1e-9, "can be 1e-9 kg/m³ at most, or the air is too thick to orbit in"
-
+type Density = Amount where it <= 1e-9, "too_thick"
 type Densities = List<Density> where it.size > 0, "needs at least one density"
 
 type Triple = [F64; 3]
@@ -42,17 +46,16 @@ pub data Description {
   panels: List<Part<PanelSize>> = [],
   boom: Boom?,
   trim: Trim?,
-  release: Release??,  // A null is some(none), so that it can be refused.
+  written_release: Release??,  // A null is some(none), to be refused. Use `release()` to read it.
 }
   where boxes.size > 0 or panels.size > 0, "needs at least one box or panel",
     // It divides, since the product of two counts could overflow.
-    (boom?.length_m.count else 1) <= 10_000 / (trim?.mass_kg.count else 1),
-    "asks for too many designs: the limit is 10000",
-    release is not some(none), "can't have a release that's null"
+    (boom?.length_m.count else 1) <= 10_000 / (trim?.mass_kg.count else 1), "too_many_designs",
+    written_release is not some(none), "can't have a release that's null"
 
-Description is Json
+Description is Json { written_release as "release" }
 
-pub fn Description.releases(self) -> Release? { @release else none }
+pub fn Description.release(self) -> Release? { @written_release else none }
 
 pub data Camera { direction: Direction, max_error_deg: ErrorLimit }
 
@@ -117,19 +120,20 @@ fn Sweep.values(self) -> List<F64> {
 
 pub fn parse(source: [u8]) -> Description {
   json.decode_strict<Description>(source, accepts_non_finite: false) catch e {
-    fail with_limit(e, source)
+    limit = broken_limit(e, source) else fail e
+    fail json.Error { ..e, reason: limit.message }
   }
 }
 
-// A number that's too large for its type never reaches a `where`, so it's told its limit here.
-fn with_limit(e: json.Error, source: [u8]) -> json.Error {
+// A number that's too large for its type never reaches a `where`, so its place tells its limit.
+fn broken_limit(e: json.Error, source: [u8]) -> Limit? {
   is_huge = e.reason == "is out of range" and e.offset is some(at) and source.get(at) != '-'
   if is_huge and e.path.starts_with("densities_kg_m3") {
-    json.Error { ..e, reason: "can be 1e-9 kg/m³ at most, or the air is too thick to orbit in" }
+    :too_thick
   } else if is_huge and e.path.ends_with(".count") {
-    json.Error { ..e, reason: "asks for too many designs: the limit is 10000" }
+    :too_many_designs
   } else {
-    e
+    Limit.from_name("{e.reason}")
   }
 }
 

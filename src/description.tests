@@ -148,20 +148,19 @@ test "a state's angles are a balance's, and its turning is in orbits' worth, or 
         + `{"yaw_pitch_roll_deg": [10, 20, 400], "turning_deg_s": [10, -10, 0.5]}]}`
     )
   )
-  release = satellite.releases() else panic("it has one")
+  release = satellite.release() else panic("it has one")
   [still, moving] = release.states.map(state => state.motion(satellite.orbit())) else panic("two")
   expect still == Motion { attitude: facing(0, 0, 0), turning: origin }
   expect moving.attitude == facing(10, 20, 40)
 
   // This orbit takes 5,553.6 seconds.
   expect is_near(moving.turning, vec3(10.0, -10.0, 0.5) * (5553.6 / 360), 0.01)
-  expect parse(full).releases() is none
+  expect parse(full).release() is none
 }
 
 test "a release may have up to 1,000 orbits and 100 states" {
   text = releasing("\{\"within_orbits\": 1000, \"states\": {states(100)}}")
-  expect parse(text).releases().map(given => (given.within_orbits, given.states.size))
-    == (1000, 100)
+  expect parse(text).release().map(given => (given.within_orbits, given.states.size)) == (1000, 100)
 }
 
 test "any other release is refused, with its place" {

@@ -124,7 +124,7 @@ fn comparison(satellite: Description, studies: [Study], choice: Size?) -> Text {
   if satellite.boom is not none { heading.push("boom m") }
   if satellite.trim is not none { heading.push("trim kg") }
   heading += satellite.densities_kg_m3.map(number)
-  if satellite.releases() is not none { heading.push("settled") }
+  if satellite.release() is not none { heading.push("settled") }
   numeric = heading.size
 
   var rows: List<List<Text>> = [heading + ["verdict", "stable upside down"]]
@@ -151,7 +151,7 @@ fn design_row(satellite: Description, study: Study, is_chosen: Bool) -> List<Tex
     row.push(best_stable(survey).map(best => degrees(best.aim_error)) else "none")
   }
 
-  if satellite.releases() is not none { row.push(tally(study)) }
+  if satellite.release() is not none { row.push(tally(study)) }
 
   passes = advice.score(study, satellite.camera.max_error_deg) is not none
   row.push(if is_chosen { "recommended" } else if passes { "passes" } else { "fails" })
@@ -176,7 +176,7 @@ fn can_flip(surveys: [Survey]) -> Bool {
 fn flights(satellite: Description, shown: Study) -> Text {
   claim result.ends_with(flight_table(shown.trials))
 
-  release = satellite.releases() else panic("only a release is flown")
+  release = satellite.release() else panic("only a release is flown")
   "Releases, with {wording.orbit_count(release.within_orbits)} to settle\n{flight_table(shown.trials)}"
 }
 

@@ -252,7 +252,7 @@ fn report_with_releases(designs: [Released]) -> Report {
   }
 
   release = Release { within_orbits: 1000, states: [State {}, State {}] }
-  Report(Description { ..described, release: some(some(release)) }, studies)
+  Report(Description { ..described, written_release: some(some(release)) }, studies)
 }
 
 fn expect_true_report_of_releases(designs: [Released]) {

@@ -96,7 +96,7 @@ spec fn is_studied_well(satellite: Description, starts: [Attitude], study: Study
 // A design is flown just if there are releases and its balances pass. It then counts as settling
 // just if it's safe from every one of them, at every density.
 spec fn is_flown_well(satellite: Description, study: Study) -> Bool {
-  if satellite.releases() is some(release)
+  if satellite.release() is some(release)
       and always_aims_within(study, satellite.camera.max_error_deg) {
     flies_all(satellite, study.design, release, study.trials)
       and always_settles(study) == is_safe_everywhere(satellite, study.design, release)
@@ -155,7 +155,7 @@ pub fn Study.new(satellite: Description, design: Design, starts: [Attitude]) -> 
   }
 
   var study = Study { design, surveys }
-  if satellite.releases() is some(release)
+  if satellite.release() is some(release)
       and advice.worst_error(study, satellite.camera.max_error_deg) is not none {
     study.trials = fly_all(satellite, design, release)
   }

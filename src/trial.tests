@@ -2,7 +2,7 @@ const boom_example: [u8] = embed "../examples/boom.json"
 
 fn outcomes_of(text: [u8], design: Design, release: Str) -> List<List<Outcome>> {
   satellite = description.parse(text.replace(`"camera"`, "\"release\": {release}, \"camera\""))
-  given = satellite.releases() else panic("it has one")
+  given = satellite.release() else panic("it has one")
   fly_all(satellite, design, given).map(trial => trial.outcomes)
 }
 
