@@ -1,9 +1,9 @@
 import ./body { Body }
-import ./samples { air, block, facing }
+import ./samples { air, brick, facing }
 
 // Flies an upright box in a vacuum, with a coupling that doubles every wobble at this rate.
 fn box_stays_small(doublings_an_orbit: F64, orbits: F64 = 1000) -> Bool {
-  (model, level) = (Model(Body([block([0.2, 0.1, 0.3], [0, 0, 0], 4)]), air(0)), facing(0, 0, 0))
+  (model, level) = (Model(Body([brick]), air(0)), facing(0, 0, 0))
   coupling = model.inertia * (-2 * doublings_an_orbit * 2.0.ln() / tau)
   stays_small(model, level, [model.slope(level)], coupling, orbits)
 }

@@ -1,5 +1,5 @@
 import random
-import ./samples { block, facing, is_near, is_near_matrix, random_rotation, random_vector }
+import ./samples { block, brick, facing, is_near, is_near_matrix, random_rotation, random_vector }
 import ./search { starting_attitudes }
 import ./silhouette { Silhouette }
 
@@ -40,7 +40,7 @@ test "with no boom and no trim there's one design" {
 test "a design's body has every part in its place" {
   found = parse(full).body(Design { boom_length: 2, trim_mass: 0.5 })
   expected = Body([
-    block([0.2, 0.1, 0.3], [0, 0, 0], 4),
+    brick,
     block([0, 0.3, 0.2], [0, 0.2, 0], 0.25),
     block([0.02, 0.02, 2], [0, 0, -1.15], 0.1),
     block([0, 0, 0], [0, 0, -2.15], 0.1),

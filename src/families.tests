@@ -2,7 +2,7 @@ import random
 import vectors { vec3 }
 import ./body { Block, Body }
 import ./geometry { origin, yaw_pitch_roll, z_axis }
-import ./samples { air, block, facing, uniform }
+import ./samples { air, block, boom, brick, cube, facing, square_box, uniform }
 import ./search { find_rests, starting_attitudes }
 
 fn rests_of(blocks: [Block], density: F64) -> List<Rest> {
@@ -10,13 +10,13 @@ fn rests_of(blocks: [Block], density: F64) -> List<Rest> {
 }
 
 test "a square box has a family for each of the six ways that its long axis can lie" {
-  rests = rests_of([block([0.1, 0.1, 0.3], [0, 0, 0], 4)], each(0.0, 1e-12))
+  rests = rests_of([square_box], each(0.0, 1e-12))
   expect rests.all(rest => rest.is_loose)
   expect rests.map(rest => rest.attitude.aim_error(z_axis)) == [0.0, 90, 90, 90, 90, 180]
 }
 
 test "a cube balances in every attitude, which is one family" {
-  expect rests_of([block([0.1, 0.1, 0.1], [0, 0, 0], 1)], 1e-12).size == 1
+  expect rests_of([cube], 1e-12).size == 1
 }
 
 test "a tilted square box is listed by the member that aims the camera best" {
@@ -28,13 +28,13 @@ test "a tilted square box is listed by the member that aims the camera best" {
 
 // Drag leans it further when a corner is ahead than when a face is, so its families are wavy.
 test "a square satellite with a weight on a thread has as few families in air" {
-  parts = [block([0.1, 0.1, 0.3], [0, 0, 0], 4), block([0, 0, 0], [0, 0, -0.8], 0.1)]
+  parts = [square_box, block([0, 0, 0], [0, 0, -0.8], 0.1)]
   rests = rests_of(parts, each(1e-13, 3e-13))
   expect rests.size == 6 and rests.all(rest => rest.is_loose)
 }
 
 test "the shadow on a boom holds a square satellite faintly, with a face or a corner ahead" {
-  parts = [block([0.1, 0.1, 0.3], [0, 0, 0], 4), block([0.01, 0.01, 1], [0, 0, -0.65], 0.1)]
+  parts = [square_box, boom]
   upright = rests_of(parts, 1e-13).filter(rest => rest.attitude.aim_error(z_axis) < 45)
   expect upright.size == 8 and upright.all(rest => not rest.is_loose)
 }
@@ -64,11 +64,11 @@ test "just the first of each family is kept, in any order" (members: List<(Lie, 
     seen.add(lie)
   }
 
-  expect thin_out(Model(Body([block([0.1, 0.1, 0.3], [0, 0, 0], 4)]), air(0)), rests) == firsts
+  expect thin_out(Model(Body([square_box]), air(0)), rests) == firsts
 }
 
 test "a balance that joins two families makes them one" {
-  model = Model(Body([block([0.2, 0.1, 0.3], [0, 0, 0], 4)]), air(0))
+  model = Model(Body([brick]), air(0))
   rests = [0.0, 3, 1.5].map(yaw => Rest { attitude: facing(yaw, 0, 0), is_loose: true })
   expect thin_out(model, rests[..2]) == rests[..2]
   expect thin_out(model, rests) == [rests[0]]
@@ -134,5 +134,5 @@ test "the first of each family is kept when there are too many for all to scout"
     rests += members
   }
 
-  expect thin_out(Model(Body([block([0.1, 0.1, 0.3], [0, 0, 0], 4)]), air(0)), rests) == firsts
+  expect thin_out(Model(Body([square_box]), air(0)), rests) == firsts
 }

@@ -11,7 +11,10 @@ import ./description
 import ./geometry { Vector, x_axis, y_axis, z_axis }
 import ./motion { Motion }
 import ./nudge_flight
-import ./samples { air, block, facing, random_blocks, random_vector, uniform }
+import ./samples {
+  air, block, brick_with_boom, dart, facing, lopsided_brick, random_blocks, random_vector,
+  trim_example, uniform,
+}
 import ./search { find_rests, starting_attitudes }
 import ./settling { Rest, settle }
 import ./stability { assess }
@@ -97,7 +100,7 @@ test "a lopsided satellite strays from each balance as fast as the verdict says,
 
 test "drag slowly pumps a lopsided satellite's wobble, and a little damping stops it" {
   set_time_limit(120s)
-  satellite = Body([block([0.2, 0.1, 0.3], [0, 0, 0], 4), block([0, 0, 0], [0.05, 0.04, 0.1], 0.5)])
+  satellite = Body(lopsided_brick)
 
   undamped = Model(satellite, air(3e-13))
   rest = settle(undamped, facing(0, 0, 0)) else panic("it settles")
@@ -112,8 +115,7 @@ test "drag slowly pumps a lopsided satellite's wobble, and a little damping stop
 
 test "a satellite that's called stable on a crease stays put for a hundred orbits" {
   set_time_limit(120s)
-  parts = [block([0.2, 0.1, 0.3], [0, 0, 0], 4), block([0.01, 0.01, 1], [0, 0, -0.65], 0.1)]
-  model = Model(Body(parts), air(1e-13))
+  model = Model(Body(brick_with_boom), air(1e-13))
   rest = settle(model, facing(0, 0, 0)) else panic("it settles")
   expect assess(model, rest) == :stable
   expect stray(model, rest.attitude, 100) < 10
@@ -177,17 +179,12 @@ fn expect_same_stray(model: Model, camera: Vector, balance: Attitude) {
 
 test "the program's flight strays as far as this one, to 1%" {
   set_time_limit(120s)
-  lopsided: List<Block> = [
-    block([0.2, 0.1, 0.3], [0, 0, 0], 4),
-    block([0, 0, 0], [0.05, 0.04, 0.1], 0.5),
-  ]
-  on_a_crease: List<Block> = [lopsided[0], block([0.01, 0.01, 1], [0, 0, -0.65], 0.1)]
   (parts, density, damping) = each(
-    (lopsided, 0.0, 0.0),
-    (lopsided, 3e-14, 0.0),  // It's still growing at the end, so the flight's length matters.
-    (lopsided, 3e-13, 1e-5),
-    (lopsided, 3e-12, 1e-3),
-    (on_a_crease, 1e-13, 0.0),
+    (lopsided_brick, 0.0, 0.0),
+    (lopsided_brick, 3e-14, 0.0),  // It's still growing at the end, so the flight's length matters.
+    (lopsided_brick, 3e-13, 1e-5),
+    (lopsided_brick, 3e-12, 1e-3),
+    (brick_with_boom, 1e-13, 0.0),
   )
 
   model = Model(Body(parts), air(density, damping))
@@ -197,9 +194,8 @@ test "the program's flight strays as far as this one, to 1%" {
 
 test "it does in thick air too, where a dart swings up to hundreds of times an orbit" {
   set_time_limit(300s)
-  dart = Body([block([0.3, 0.1, 0.12], [0, 0, 0], 3), block([0, 0, 0], [0.1, 0, 0], 1)])
   (density, damping) = each((1e-10, 0.0), (1e-9, 0.0), (1e-9, 1e-4), (1e-8, 1e-6), (1e-7, 0.0))
-  expect_same_stray(Model(dart, air(density, damping)), z_axis, facing(0, 0, 0))
+  expect_same_stray(Model(Body(dart), air(density, damping)), z_axis, facing(0, 0, 0))
 }
 
 // A box with an upright or a flat panel. Its left mirrors its right, as on most real satellites, so
@@ -261,8 +257,6 @@ test "the same holds in thick air" {
     densities_kg_m3: [each(1e-10, 1e-9)],
   })
 }
-
-const trim_example: [u8] = embed "../examples/trim.json"
 
 test "the trim example's verdicts hold in its thickest air, where its heaviest trims topple" {
   set_time_limit(120s)

@@ -1,8 +1,6 @@
 // These tests run the real main on a simulated machine.
 import server/scenarios { CommandResult, run_command }
-
-const trim_example: [u8] = embed "../examples/trim.json"
-const boom_example: [u8] = embed "../examples/boom.json"
+import ./samples { boom_example, box_file, trim_example }
 
 // Each is a description, NAME.json, and the report that it should get, NAME.txt.
 const cases = embed "../cases/"
@@ -15,16 +13,6 @@ fn case_file(name: Str) -> Text {
 fn plain_box_in(densities: Str) -> Text { case_file("plain-box.json").replace("1e-09", densities) }
 
 fn with_tool(scene: fn()) { scenarios.run(main, autostart: false, scene) }
-
-fn one_box(size: Str, camera: Str, extra: Str = "") -> Text {
-  """
-    \{
-      "altitude_km": 400, "densities_kg_m3": [0, 1e-12], {extra}
-      "camera": \{"direction": {camera}, "max_error_deg": 10},
-      "boxes": [\{"size_m": {size}, "mass_kg": 4}]
-    }
-    """
-}
 
 fn run(input: [u8]) -> CommandResult { run_command("- --starts 50", input: input) }
 
@@ -174,7 +162,7 @@ test "a refusal says what went wrong at each density" with scenarios {
       ("[0.1, 0.1, 0.3]", "[1, 0, 1]", "no balance that was found is on target, or stable"),
     )
 
-    result = run(one_box(size, camera, `"damping_n_m_s": 1e-6,`))
+    result = run(box_file(`"damping_n_m_s": 1e-6,`, size, camera))
     expect result.exit_code == 1 and not result.stdout.contains("Recommended")
     expect result.stdout.contains("  At 0 kg/m³, {reason}")
     expect result.stdout.contains("  At 1e-12 kg/m³, {reason}")
@@ -257,7 +245,7 @@ test "a mistake gets one line and exit code 2" with scenarios {
   set_time_limit(120s)
   with_tool(() => {
     expect run_command("x") == complaint(`"x": no such file or folder`)
-    expect run(one_box("[1, 0, 1]", "[0, 0, 1]"))
+    expect run(box_file(size: "[1, 0, 1]"))
       == complaint(`-: "boxes[0].size_m": needs three sides of more than 0`)
 
     dragged = `[1e-32, 4e-32, 1e-9], "drag_coefficient": 2.2e20`

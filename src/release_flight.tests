@@ -1,11 +1,11 @@
 import math { pi }
-import ./body { Body }
+import ./body { Block, Body }
 import ./geometry { origin, y_axis, z_axis }
-import ./samples { air, block, facing }
+import ./samples { air, brick, cube, facing }
 
-fn in_vacuum(size: [F64; 3], damping: F64 = 0) -> Model {
-  Model(Body([block(size, [0, 0, 0], 4)]), air(0, damping))
-}
+const heavy_cube = Block { ..cube, mass: 4 }
+
+fn in_vacuum(box: Block, damping: F64 = 0) -> Model { Model(Body([box]), air(0, damping)) }
 
 fn pitching(degrees: F64, rate: F64) -> Motion {
   Motion { attitude: facing(0, degrees, 0), turning: y_axis * rate }
@@ -18,7 +18,7 @@ fn errors_of(model: Model, start: Motion, orbits: Size) -> List<F64> {
 // In pitch it's a pendulum, and its energy gives the top of its swing.
 test "the top of each swing is seen, in every orbit of a long flight" {
   set_time_limit(120s)
-  model = in_vacuum([0.2, 0.1, 0.3])
+  model = in_vacuum(brick)
   rate = (3 * (model.inertia.x.x - model.inertia.z.z) / model.inertia.y.y).sqrt()
   top = each(0.1, 10.0, 60.0)
   errors = errors_of(model, pitching(0, rate * top.to_radians().sin()), 1020)
@@ -28,7 +28,7 @@ test "the top of each swing is seen, in every orbit of a long flight" {
 // Nothing twists a cube, so every step is exact, however long it is.
 test "a steady spin turns over on time, and the flight ends there" {
   (orbits_to_90, last) = each((0.001, 1), (0.25, 1), (0.99, 1), (1.01, 2), (37.5, 38))
-  errors = errors_of(in_vacuum([0.1, 0.1, 0.1]), pitching(0, 0.25 / orbits_to_90), 100)
+  errors = errors_of(in_vacuum(heavy_cube), pitching(0, 0.25 / orbits_to_90), 100)
   expect errors.size == last and errors[last - 1] > 90
   for orbit in 1..last {
     expect errors[orbit - 1].is_near(90 * F64(orbit) / orbits_to_90, 1e-5)
@@ -36,7 +36,7 @@ test "a steady spin turns over on time, and the flight ends there" {
 }
 
 test "the very start is watched, and exactly 90° isn't over" {
-  model = in_vacuum([0.2, 0.1, 0.3], 1e-3)
+  model = in_vacuum(brick, 1e-3)
   expect errors_of(model, pitching(90, -1), 3).size == 3
   expect errors_of(model, pitching(90, -1), 3)[0] == 90
   expect errors_of(model, pitching(90.001, -1), 3) == [90.001]
@@ -44,14 +44,14 @@ test "the very start is watched, and exactly 90° isn't over" {
 
 // Damping stops a spin after it has turned by its momentum over the damping.
 test "damping of any strength stops a fast spin where it should" {
-  model = in_vacuum([0.1, 0.1, 0.1], each(1e-3, 1.0, 1e3, 1e6))
+  model = in_vacuum(heavy_cube, each(1e-3, 1.0, 1e3, 1e6))
   start = pitching(0, (pi / 6) * model.damping / model.inertia.y.y)
   errors = widest_errors(model, z_axis, start, 21, limit: 5000) else panic("it's short")
   expect errors.size == 21 and errors.all(error => error.is_near(30, 0.01))
 }
 
 test "a flight that can't be finished gives no answer" {
-  model = in_vacuum([0.2, 0.1, 0.3])
+  model = in_vacuum(brick)
   expect widest_errors(model, z_axis, pitching(30, 0), 100, limit: 2000) is none
   expect widest_errors(model, z_axis, pitching(0, each(1e200, F64.infinity())), 1) is none
   expect widest_errors(model, z_axis, Motion { attitude: facing(0, 0, 0), turning: origin }, 1)

@@ -2,23 +2,20 @@
 // them.
 import ./description { Design, Release, State }
 import ./outcome { Outcome, Swing }
-import ./samples { facing }
+import ./samples { box_file, facing }
 import ./stability { Stability }
 import ./study { Balance }
 import ./trial { Trial }
 
-const described = description.parse("""
-  \{
-    "altitude_km": 400, "densities_kg_m3": [1e-10, 2e-10],
-    "camera": \{"direction": [0, 0, 1], "max_error_deg": 10},
-    "boxes": [\{"size_m": [0.2, 0.1, 0.3], "mass_kg": 4}],
-    "boom": \{
-      "root_m": [0, 0, 0], "direction": [0, 0, -1], "width_m": 0, "kg_per_m": 0, "tip_mass_kg": 1,
-      "length_m": \{"from": 0, "to": 3, "count": 4}
-    },
-    "trim": \{"position_m": [0, 0, 0.1], "mass_kg": \{"from": 0.5, "to": 0.5, "count": 1}}
-  }
-  """)
+const boom_and_trim = """
+  "boom": \{
+    "root_m": [0, 0, 0], "direction": [0, 0, -1], "width_m": 0, "kg_per_m": 0, "tip_mass_kg": 1,
+    "length_m": \{"from": 0, "to": 3, "count": 4}
+  },
+  "trim": \{"position_m": [0, 0, 0.1], "mass_kg": \{"from": 0.5, "to": 0.5, "count": 1}},
+  """
+
+const described = description.parse(box_file(boom_and_trim, densities: "[1e-10, 2e-10]"))
 
 // There are few of these, so that designs often tie, and they lie on both sides of each limit.
 table Aim  | degrees: Int {

@@ -15,6 +15,52 @@ pub fn block(size: [F64; 3], center: [F64; 3], mass: F64) -> Block {
   )
 }
 
+// Three boxes, each with x ahead and z down when it's level.
+pub const brick = block([0.2, 0.1, 0.3], [0, 0, 0], 4)       // Gravity holds it about every axis.
+pub const square_box = block([0.1, 0.1, 0.3], [0, 0, 0], 4)  // Nothing holds it about z.
+pub const cube = block([0.1, 0.1, 0.1], [0, 0, 0], 1)        // Nothing twists it at all.
+
+// A rod of 1 m, which stands on top of the brick or the square box.
+pub const boom = block([0.01, 0.01, 1], [0, 0, -0.65], 0.1)
+
+// Its left mirrors its right, so it leans with its sides edge on to the air, on a crease.
+pub const brick_with_boom: List<Block> = [brick, boom]
+
+// Its weight is off all three axes, so it has no symmetry.
+pub const lopsided_brick: List<Block> = [brick, block([0, 0, 0], [0.05, 0.04, 0.1], 0.5)]
+
+// It's heavy in front, so thick air holds it along its path, where gravity would topple it.
+pub const dart: List<Block> = [
+  block([0.3, 0.1, 0.12], [0, 0, 0], 3),
+  block([0, 0, 0], [0.1, 0, 0], 1),
+]
+
+// A sail of 2 m², with a weight that puts the center of mass 0.25 m below its middle.
+pub const weighted_sail: List<Block> = [
+  block([0, 1, 2], [0, 0, 0], 1),
+  block([0, 0, 0], [0, 0, 0.5], 1),
+]
+
+pub const boom_example: [u8] = embed "../examples/boom.json"
+pub const trim_example: [u8] = embed "../examples/trim.json"
+
+// The file for one box, which is the brick unless it's given another size. Each of the `extra`
+// fields ends with a comma.
+pub fn box_file(
+  extra: Str = "",
+  size: Str = "[0.2, 0.1, 0.3]",
+  camera: Str = "[0, 0, 1]",
+  densities: Str = "[0, 1e-12]",
+) -> Text {
+  """
+    \{
+      "altitude_km": 400, "densities_kg_m3": {densities}, {extra}
+      "camera": \{"direction": {camera}, "max_error_deg": 10},
+      "boxes": [\{"size_m": {size}, "mass_kg": 4}]
+    }
+    """
+}
+
 pub fn is_near(a: Vector, b: Vector, tolerance: F64) -> Bool { (a - b).length() <= tolerance }
 
 pub fn is_near_matrix(a: Matrix, b: Matrix, tolerance: F64) -> Bool {

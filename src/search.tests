@@ -2,7 +2,7 @@ import random
 import vectors { vec3 }
 import ./body { Block, Body }
 import ./geometry { origin, z_axis }
-import ./samples { air, block, facing, random_blocks, random_rotation, uniform }
+import ./samples { air, block, brick, facing, random_blocks, random_rotation, uniform }
 
 test "no attitude is far from a start" {
   var rng = random.new(1)
@@ -99,7 +99,7 @@ test "in thinner air, its corners are still found where its faces are too loose 
 }
 
 test "a single start finds a balance and its twin" {
-  model = Model(Body([block([0.2, 0.1, 0.3], [0, 0, 0], 4)]), air(1e-12))
+  model = Model(Body([brick]), air(1e-12))
   rests = find_rests(model, z_axis, [facing(5, 5, 5)])
   expect rests.map(rest => rest.attitude.aim_error(z_axis)) == [0.0, 180.0]
 }

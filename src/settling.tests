@@ -1,10 +1,10 @@
 import vectors { vec3 }
 import ./body { Body }
 import ./geometry { x_axis, y_axis, z_axis }
-import ./samples { air, block, facing, is_near }
+import ./samples { air, brick, facing, is_near, square_box, weighted_sail }
 
 test "a box in a vacuum settles with its axes along the orbit's" {
-  model = Model(Body([block([0.2, 0.1, 0.3], [0, 0, 0], 4)]), air(0))
+  model = Model(Body([brick]), air(0))
   rest = settle(model, facing(12, -9, 15)) else panic("it settles")
   expect is_near(rest.attitude.down(), z_axis, 1e-12)
   expect is_near(rest.attitude.ahead(), x_axis, 1e-12)
@@ -12,14 +12,14 @@ test "a box in a vacuum settles with its axes along the orbit's" {
 }
 
 test "a square box is loose, and keeps the yaw that it started with" {
-  model = Model(Body([block([0.1, 0.1, 0.3], [0, 0, 0], 4)]), air(0))
+  model = Model(Body([square_box]), air(0))
   rest = settle(model, facing(30, 0, 0)) else panic("it settles")
   expect rest.is_loose and is_near(rest.attitude.ahead(), facing(30, 0, 0).ahead(), 1e-12)
 }
 
 // Gravity's twist is 3n²(Ixx - Izz) sin cos, and drag's is pressure × area × arm × cos².
 test "a sail with a weight at its foot leans by the angle that's worked out by hand" {
-  satellite = Body([block([0, 1, 2], [0, 0, 0], 1), block([0, 0, 0], [0, 0, 0.5], 1)])
+  satellite = Body(weighted_sail)
   rest = settle(Model(satellite, air(1e-14)), facing(3, 0, 4)) else panic("it settles")
 
   gravity = 3 * (4.0 / 12 + 2 * 0.25 * 0.25)
@@ -29,7 +29,7 @@ test "a sail with a weight at its foot leans by the angle that's worked out by h
 }
 
 test "an attitude a thousandth of a degree off a balance isn't one" {
-  model = Model(Body([block([0.2, 0.1, 0.3], [0, 0, 0], 4)]), air(0))
+  model = Model(Body([brick]), air(0))
   expect is_balanced(model, facing(0, 0, 0)) and not is_balanced(model, facing(0.001, 0, 0))
 }
 

@@ -2,7 +2,9 @@ import random
 import vectors { vec3 }
 import ./body { Block, Body }
 import ./geometry { origin, x_axis, z_axis }
-import ./samples { air, block, facing, is_near_matrix, random_rotation, uniform }
+import ./samples {
+  air, block, brick, brick_with_boom, dart, facing, is_near_matrix, random_rotation, uniform,
+}
 import ./search { find_rests, starting_attitudes }
 import ./settling { settle }
 
@@ -54,7 +56,6 @@ test "a square box drifts when it's upright, and falls when it lies down" {
 }
 
 test "thick air holds a dart that's heavy in front, though gravity would topple it" {
-  dart = [block([0.3, 0.1, 0.12], [0, 0, 0], 3), block([0, 0, 0], [0.1, 0, 0], 1)]
   expect verdict(dart, 1e-14) is :grows(_)
   expect verdict(dart, each(1e-11, 1e-9, 1e-7)) == :stable
 
@@ -63,13 +64,12 @@ test "thick air holds a dart that's heavy in front, though gravity would topple 
 }
 
 test "a symmetric satellite that leans on a crease is stable without damping" {
-  parts = [block([0.2, 0.1, 0.3], [0, 0, 0], 4), block([0.01, 0.01, 1], [0, 0, -0.65], 0.1)]
-  expect verdict(parts, each(1e-18, 1e-17, 1e-16, 1e-15, 1e-14, 1e-13)) == :stable
+  expect verdict(brick_with_boom, each(1e-18, 1e-17, 1e-16, 1e-15, 1e-14, 1e-13)) == :stable
 }
 
 // The fin and the box's sides are edge on, so drag has another slope in each of four quarters.
 test "each side of a crease is tested" {
-  parts = [block([0.2, 0.1, 0.3], [0, 0, 0], 4), block([0.3, 0, 0.2], [-0.3, 0.1, 0.2], 0.2)]
+  parts = [brick, block([0.3, 0, 0.2], [-0.3, 0.1, 0.2], 0.2)]
   (model, level) = (Model(Body(parts), air(1e-12)), facing(0, 0, 0))
   slopes = slopes_around(model, level)
   for (yaw, pitch) in [(1.0, 1.0), (1, -1), (-1, 1), (-1, -1)] {
@@ -86,12 +86,12 @@ test "a dart has the same balances and verdicts however thick the air is" {
   (density, is_square) = (each(1e-9, 1e-8, 1e-7, 1e-6, 1e-5), each(false, true))
   turn = if rng.chance(0.3) { facing(0, 0, 0).rotation } else { random_rotation(edit rng) }
   height = if is_square { 0.1 } else { 0.1 + 10.0.pow(uniform(edit rng, -4, -1.5)) }
-  dart = [
+  parts = [
     Block(vec3(uniform(edit rng, 0.2, 0.4), 0.1, height), origin, turn, 3),
     Block(origin, turn.rotate(x_axis * 0.1), turn, 1),
   ]
 
-  model = Model(Body(dart), air(density, 1e-5))
+  model = Model(Body(parts), air(density, 1e-5))
   rests = find_rests(model, turn.rotate(z_axis), starting_attitudes(100))
   expect rests.size == if is_square { 2 } else { 8 }
   for rest in rests {

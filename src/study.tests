@@ -1,20 +1,15 @@
 import random
 import ./description
-import ./samples { uniform }
+import ./samples { box_file, uniform }
 import ./search { starting_attitudes }
 import ./twist { OutOfRange }
 
-const brick = """
-  \{
-    "altitude_km": 400, "densities_kg_m3": [0, 1e-12],
-    "camera": \{"direction": [0, 0, 1], "max_error_deg": 10},
-    "boxes": [\{"size_m": [0.2, 0.1, 0.3], "mass_kg": 4}],
-    "trim": \{"position_m": [0, 0, 0.1], "mass_kg": \{"from": 0, "to": 0.1, "count": 2}}
-  }
-  """
+const trimmed_brick =
+  box_file(`"trim": {"position_m": [0, 0, 0.1], "mass_kg": {"from": 0, "to": 0.1, "count": 2}},`)
 
 test "each design is surveyed at each density" {
-  [plain, trimmed] = study_all(description.parse(brick), starting_attitudes(50)) else panic("two")
+  [plain, trimmed] =
+    study_all(description.parse(trimmed_brick), starting_attitudes(50)) else panic("two")
   expect plain.design.trim_mass == 0.0 and trimmed.design.trim_mass == 0.1
 
   // Only with both air and a center of mass that's off center does it lean.
@@ -29,7 +24,8 @@ test "each design is surveyed at each density" {
 }
 
 test "one density that's out of range fails the whole study" {
-  satellite = description.parse(brick.replace("1e-12]", `1e-12], "drag_coefficient": 2.2e24`))
+  satellite =
+    description.parse(trimmed_brick.replace("1e-12]", `1e-12], "drag_coefficient": 2.2e24`))
   expect study_all(satellite, starting_attitudes(0)) fails OutOfRange.drag
 }
 
@@ -39,7 +35,7 @@ test "a box of a CubeSat's size is as stable as in a vacuum, in any air that's a
   var rng = random.new(each(0..8))
   density = each(1e-10, 1e-9, 1e-8, 1e-7, 1e-6, 1e-5)
   (length, height) = (uniform(edit rng, 0.105, 0.2), uniform(edit rng, 0.21, 0.34))
-  text = brick
+  text = trimmed_brick
     .replace("1e-12", "{density}")
     .replace("0.2, 0.1, 0.3", "{length}, 0.1, {height}")
     .replace(": 4}", ": {uniform(edit rng, 1, 12)}}")
@@ -58,7 +54,7 @@ test "a box of a CubeSat's size is as stable as in a vacuum, in any air that's a
 
 test "just the designs whose balances pass are flown, from each state at each density" {
   release = `"release": {"within_orbits": 1, "states": [{"yaw_pitch_roll_deg": [0, 0, 180]}, {}]},`
-  strict = brick.replace(": 10}", ": 1}")
+  strict = trimmed_brick.replace(": 10}", ": 1}")
   satellite = description.parse(strict.replace("400,", "400, {release}"))
   [plain, trimmed] = study_all(satellite, starting_attitudes(50)) else panic("two")
   expect plain.trials.map(trial => trial.density) == [0, 1e-12] and not trimmed.was_flown()

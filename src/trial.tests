@@ -1,4 +1,4 @@
-const boom_example: [u8] = embed "../examples/boom.json"
+import ./samples { boom_example }
 
 fn outcomes_of(text: [u8], design: Design, release: Str) -> List<List<Outcome>> {
   satellite = description.parse(text.replace(`"camera"`, "\"release\": {release}, \"camera\""))

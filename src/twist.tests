@@ -2,7 +2,9 @@ import math { tau }
 import random
 import vectors { vec3 }
 import ./geometry { y_axis, z_axis }
-import ./samples { air, block, facing, is_near, is_near_matrix, random_blocks, random_rotation }
+import ./samples {
+  air, block, brick, facing, is_near, is_near_matrix, random_blocks, random_rotation, weighted_sail,
+}
 
 expect (tau / Orbit.at_altitude(400).rate() / 60).is_near(92.56, 0.01)
 expect Orbit.at_altitude(400).speed().is_near(7668.6, 0.1)
@@ -35,15 +37,14 @@ test "agrees with Newton's gravity and the centrifugal force on point masses" {
 }
 
 test "air on a sail above the center of mass lifts the nose" {
-  // The center of mass is 0.25 m below the middle of a sail of 2 m².
-  satellite = Body([block([0, 1, 2], [0, 0, 0], 1), block([0, 0, 0], [0, 0, 0.5], 1)])
+  satellite = Body(weighted_sail)
   force = 0.5 * 1e-12 * 7668.558.powi(2) * 2.2 * 2
   found = newton_meters(satellite, air(1e-12), facing(0, 0, 0))
   expect is_near(found, y_axis * (force * 0.25), 1e-10)
 }
 
 test "drag grows with its coefficient, and damping is measured in N·m·s" {
-  sail = Body([block([0, 1, 2], [0, 0, 0], 1), block([0, 0, 0], [0, 0, 0.5], 1)])
+  sail = Body(weighted_sail)
   usual = newton_meters(sail, air(1e-12), facing(0, 0, 0))
   rough = newton_meters(sail, Conditions { ..air(1e-12), drag_coefficient: 4.4 }, facing(0, 0, 0))
   expect is_near(rough, usual * 2, 1e-15)
@@ -75,7 +76,7 @@ test "numbers that can't be calculated with are refused" {
 
 test "a speck on a hair-thin boom isn't too thin, even in thick air" {
   parts = [
-    block([0.2, 0.1, 0.3], [0, 0, 0], 4),
+    brick,
     block([1e-9, 1e-9, 100], [0, 0, -50], 0.1),
     block([1e-9, 1e-9, 1e-9], [0, 0, -100], 1),
   ]
