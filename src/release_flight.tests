@@ -1,7 +1,9 @@
 import math { pi }
+import random
 import ./body { Block, Body }
 import ./geometry { origin, y_axis, z_axis }
-import ./samples { air, brick, cube, facing }
+import ./plain_flight
+import ./samples { air, brick, cube, facing, random_finned_box, random_vector, uniform }
 
 const heavy_cube = Block { ..cube, mass: 4 }
 
@@ -56,4 +58,28 @@ test "a flight that can't be finished gives no answer" {
   expect widest_errors(model, z_axis, pitching(0, each(1e200, F64.infinity())), 1) is none
   expect widest_errors(model, z_axis, Motion { attitude: facing(0, 0, 0), turning: origin }, 1)
     == [0.0]
+}
+
+test "from any motion, each orbit's widest error is a plain flight's, to 0.05°" {
+  set_time_limit(120s)
+  var rng = random.new(each(0..24))
+  satellite = random_finned_box(edit rng)
+  model = Model(
+    satellite.body(satellite.designs()[0]),
+    air(10.0.pow(uniform(edit rng, -14, -11.5)), each(0.0, 1e-5, 1e-3)),
+  )
+
+  angles = random_vector(edit rng, -25, 25)
+  start = Motion {
+    attitude: facing(angles.x * 7, angles.y, angles.z),
+    turning: random_vector(edit rng, -0.7, 0.7),
+  }
+
+  camera = satellite.camera.axis()
+  expected = plain_flight.widest_errors(model, camera, start, 5)
+  found = widest_errors(model, camera, start, 5) else panic("it's finished")
+  expect found.size == expected.size
+  for orbit, error in expected {
+    if error > 90 { expect found[orbit] > 90 } else { expect found[orbit].is_near(error, 0.05) }
+  }
 }

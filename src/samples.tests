@@ -3,6 +3,7 @@ import random
 import vectors { vec3 }
 import ./attitude { Attitude }
 import ./body { Block }
+import ./description { Description }
 import ./geometry { Matrix, Rotation, Vector, yaw_pitch_roll }
 import ./twist { Conditions, Orbit }
 
@@ -91,6 +92,25 @@ pub fn random_blocks(edit rng: random.Rng, count: Size) -> List<Block> {
   }
 
   blocks
+}
+
+// A box with an upright or a flat panel. Its left mirrors its right, as on most real satellites, so
+// it balances on a crease, where small disturbances say least about larger ones.
+pub fn random_finned_box(edit rng: random.Rng) -> Description {
+  (x, z) = (uniform(edit rng, -0.3, 0.3), uniform(edit rng, -0.3, 0.3))
+  description.parse("""
+    \{
+      "altitude_km": 400, "densities_kg_m3": [{10.0.pow(uniform(edit rng, -12.5, -11.5))}],
+      "damping_n_m_s": {if rng.chance(0.5) { 0.0 } else { 10.0.pow(uniform(edit rng, -8, -5)) }},
+      "camera": \{"direction": [{uniform(edit rng, -0.3, 0.3)}, 0.1, 1], "max_error_deg": 45},
+      "boxes": [\{"size_m": [{uniform(edit rng, 0.1, 0.3)}, 0.1, 0.34], "mass_kg": 6}],
+      "panels": [\{
+        "size_m": {if rng.chance(0.5) { "[0.3, 0, 0.2]" } else { "[0.3, 0.2, 0]" }},
+        "center_m": [{x}, 0, {z}], "mass_kg": 0.2
+      }],
+      "trim": \{"position_m": [0, 0, -0.15], "mass_kg": \{"from": 0, "to": 0.4, "count": 2}}
+    }
+    """)
 }
 
 pub fn facing(yaw_deg: F64, pitch_deg: F64, roll_deg: F64) -> Attitude {

@@ -1,9 +1,11 @@
 import random
 import vectors { vec3 }
 import ./body { Block, Body }
-import ./geometry { origin, x_axis, z_axis }
+import ./geometry { Vector, origin, x_axis, y_axis, z_axis }
+import ./plain_flight
 import ./samples {
-  air, block, brick, brick_with_boom, dart, facing, is_near_matrix, random_rotation, uniform,
+  air, block, brick, brick_with_boom, dart, facing, is_near_matrix, lopsided_brick, random_blocks,
+  random_rotation, random_vector, uniform,
 }
 import ./search { find_rests, starting_attitudes }
 import ./settling { settle }
@@ -158,4 +160,99 @@ test "a balance that a flight shows to be stable needs its energy just if dampin
 
   damped = Model(Body(parts), air(density, 1e-5))
   expect assess(damped, rest_near(damped, yaw)).is_stable() == (expected == :stable)
+}
+
+// The verdicts against a plain flight
+
+const tiny_turn = 1e-8  // radians
+
+// Returns the furthest that the satellite strays after a tiny turn, as a multiple of that turn.
+fn stray_about(axis: Vector, model: Model, balance: Attitude, orbits: F64) -> F64 {
+  start = balance.turned(axis * tiny_turn)
+  plain_flight.furthest(model, start, orbits, now => balance.turn_to(now).length()) / tiny_turn
+}
+
+// It tries each axis, since any one turn may happen to miss the motion that grows.
+fn stray(model: Model, balance: Attitude, orbits: F64) -> F64 {
+  strays = [x_axis, y_axis, z_axis].map(axis => stray_about(axis, model, balance, orbits))
+  strays.max() else panic("there are three")
+}
+
+test "a lopsided satellite strays from each balance as fast as the verdict says, or not at all" {
+  set_time_limit(120s)
+  var rng = random.new(each(0..4))
+  model = Model(Body(random_blocks(edit rng, 2)), air(each(1e-13, 1e-12), each(0.0, 5e-6)))
+  for rest in find_rests(model, z_axis, starting_attitudes(50)) {
+    match assess(model, rest) {
+      :grows(doubling) if doubling < 2 => {
+        expect stray(model, rest.attitude, doubling * 16).log2().is_near(16, 3)
+      }
+      :grows(_) | :stable | :fragile => expect stray(model, rest.attitude, 4) < 30
+      :drifts => panic("a lopsided satellite is held about every axis")
+      :topples => panic("only a nudge of 1° gives that verdict")
+    }
+  }
+}
+
+test "drag slowly pumps a lopsided satellite's wobble, and a little damping stops it" {
+  set_time_limit(120s)
+  satellite = Body(lopsided_brick)
+
+  undamped = Model(satellite, air(3e-13))
+  rest = settle(undamped, facing(0, 0, 0)) else panic("it settles")
+  :grows(doubling) = assess(undamped, rest) else panic("it grows")
+  expect doubling > 2
+  expect stray(undamped, rest.attitude, doubling * 10).log2().is_near(10, 2)
+
+  damped = Model(satellite, air(3e-13, 1e-5))
+  expect assess(damped, rest) == :stable
+  expect stray(damped, rest.attitude, doubling * 10) < 3
+}
+
+test "a satellite that's called stable on a crease stays put for a hundred orbits" {
+  set_time_limit(120s)
+  model = Model(Body(brick_with_boom), air(1e-13))
+  rest = settle(model, facing(0, 0, 0)) else panic("it settles")
+  expect assess(model, rest) == :stable
+  expect stray(model, rest.attitude, 100) < 10
+}
+
+// A CubeSat with one or two upright panels beside it. Its top mirrors its bottom, so it balances
+// with both edge on to the air, at a yaw that depends on the panels.
+fn random_paneled_box(edit rng: random.Rng) -> Body {
+  (length, height) = (uniform(edit rng, 0.1, 0.2), uniform(edit rng, 0.1, 0.3))
+  var parts: List<Block> = [block([length, 0.1, height], [0, 0, 0], 130 * length * height)]
+  for _ in 0..=rng.below(2) {
+    var size = [uniform(edit rng, 0.1, 0.3), uniform(edit rng, 0.1, 0.3), 0.2]
+    size[rng.below(2)] = 0
+    center = random_vector(edit rng, -0.15, 0.15)
+    parts.push(block(size, [center.x, center.y, 0], uniform(edit rng, 0.1, 0.3)))
+  }
+
+  Body(parts)
+}
+
+// On a crease, a turn and its opposite meet different twists.
+fn strays_far(model: Model, balance: Attitude, orbits: F64) -> Bool {
+  axes = [x_axis, -x_axis, y_axis, -y_axis, z_axis, -z_axis]
+  axes.any(axis => stray_about(axis, model, balance, orbits) > 100)
+}
+
+test "on a crease too, a balance is said to double just if a small disturbance grows" {
+  set_time_limit(120s)
+  var rng = random.new(each(0..30))
+  damping = if rng.chance(0.5) { 0.0 } else { 10.0.pow(uniform(edit rng, -7.5, -6)) }
+  density = 10.0.pow(uniform(edit rng, -12.3, -11.3))
+  model = Model(random_paneled_box(edit rng), air(density, damping))
+  for rest in find_rests(model, z_axis, starting_attitudes(100)) {
+    match assess(model, rest) {
+      // The figure is that of the worst side, and the real growth can be slower.
+      :grows(doubling) if doubling < 10 => {
+        expect strays_far(model, rest.attitude, doubling * 12)
+          or strays_far(model, rest.attitude, 100)
+      }
+      :stable | :fragile => expect not strays_far(model, rest.attitude, 8)
+      else => {}
+    }
+  }
 }

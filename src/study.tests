@@ -1,6 +1,7 @@
 import random
 import ./description
-import ./samples { box_file, uniform }
+import ./plain_flight
+import ./samples { box_file, random_finned_box, trim_example, uniform }
 import ./search { starting_attitudes }
 import ./twist { OutOfRange }
 
@@ -62,4 +63,48 @@ test "just the designs whose balances pass are flown, from each state at each de
 
   unreleased = study_all(description.parse(strict), starting_attitudes(50))
   expect unreleased == [Study { ..plain, trials: [] }, trimmed]
+}
+
+// Checks each nudged verdict, and the recommendation, against a plain flight.
+fn expect_flights_to_agree(satellite: Description) {
+  camera = satellite.camera.axis()
+  studies = study_all(satellite, starting_attitudes(50))
+
+  var safe_errors = List<F64>()
+  for tried in studies {
+    [survey] = tried.surveys else panic("there's one density")
+    model = Model(satellite.body(tried.design), satellite.conditions(survey.density))
+    for balance in survey.balances {
+      linear = assess(model, Rest { attitude: balance.attitude, is_loose: balance.is_family })
+      is_nudged = linear.is_stable() and balance.aim_error <= 90
+      if is_nudged and plain_flight.camera_stray(model, camera, balance.attitude) > 10 {
+        expect balance.stability == :topples
+      } else {
+        expect balance.stability == linear
+        if is_nudged and balance.aim_error <= satellite.camera.max_error_deg {
+          safe_errors.push(balance.aim_error)
+        }
+      }
+    }
+  }
+
+  expect advice.recommend(studies, satellite.camera)?.worst_error == safe_errors.min()
+}
+
+test "just the balances that survive a 1° nudge are stable, and the best of them is recommended" {
+  set_time_limit(120s)
+  var rng = random.new(each(0..12))
+  expect_flights_to_agree(random_finned_box(edit rng))
+}
+
+test "the same holds in thick air" {
+  set_time_limit(300s)
+  var rng = random.new(each(0..4))
+  satellite = random_finned_box(edit rng)
+  expect_flights_to_agree(Description { ..satellite, densities_kg_m3: [each(1e-10, 1e-9)] })
+}
+
+test "the trim example's verdicts hold in its thickest air, where its heaviest trims topple" {
+  set_time_limit(120s)
+  expect_flights_to_agree(description.parse(trim_example.replace("1e-12, 4e-12, ", "")))
 }
