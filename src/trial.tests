@@ -6,7 +6,8 @@ fn outcomes_of(text: [u8], design: Design, release: Str) -> List<List<Outcome>> 
   fly_all(satellite, design, given).map(trial => trial.outcomes)
 }
 
-// Returns the outcomes of the flight from exactly 30° of pitch, and of that release as a whole.
+// Returns the outcomes of the flight from exactly 30° of pitch, and of that release as a whole, for
+// the example in its thickest air.
 fn from_30_degrees(boom_length: F64, within_orbits: Int) -> (Outcome, Outcome) {
   satellite = description.parse(boom_example)
   model =
@@ -19,18 +20,24 @@ fn from_30_degrees(boom_length: F64, within_orbits: Int) -> (Outcome, Outcome) {
   )
 }
 
-test "from 30° of pitch in its thickest air, the example's long boom settles slowly" {
+test "the example's short boom settles from 30° of pitch, and as soon from beside that" {
   set_time_limit(120s)
-  (length, within, expected) = each((1.0, 41, 41), (4.0, 385, 385), (4.0, 384, 0))
-  (exact, whole) = from_30_degrees(length, within)
-  if expected == 0 {
-    expect exact is :never_settles(_)
-  } else {
-    expect exact is :settles(orbits, swing) and orbits == expected and swing.widest == 30
-  }
+  (exact, whole) = from_30_degrees(1, within_orbits: 41)
+  expect exact is :settles(41, swing) and swing.widest == 30
+  expect whole == exact
+}
 
-  // The long one only settles while it swings in pitch alone, which a hair of yaw ends.
-  if length == 4 { expect whole is :never_settles(_) } else { expect whole == exact }
+// It only settles while it swings in pitch alone, which a hair of yaw ends.
+test "its long boom settles slowly from exactly there, but the release never does" {
+  set_time_limit(120s)
+  (exact, whole) = from_30_degrees(4, within_orbits: 385)
+  expect exact is :settles(385, swing) and swing.widest == 30
+  expect whole is :never_settles(_)
+}
+
+test "with one orbit less, even that exact flight doesn't settle" {
+  set_time_limit(120s)
+  expect from_30_degrees(4, within_orbits: 384) is (:never_settles(_), :never_settles(_))
 }
 
 const cube = """
