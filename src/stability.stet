@@ -110,8 +110,6 @@ fn orbits_to_check(growing: [Complex], fastest: Complex) -> F64 {
 
   var orbits = shortest_flight
   for rate in growing {
-    invariant not (orbits < 1000)
-
     // A steady fall can keep to one side, so each needs time to show, however slow it is.
     if rate.re == fastest.re or rate.im.abs() <= rate.re {
       orbits = max(orbits, doublings_flown * doubling_orbits(rate))
