@@ -176,8 +176,8 @@ Each balance's rates of growth are calculated. But where a face is edge on to th
 from side to side, and a wobble that would grow on one side may be checked by another. So twelve
 very small disturbances are then flown, for 1,000 orbits, or for ten of that side's doublings if
 that's longer. The balance is said to double only if one of them grows sixteenfold, or all are still
-widening at the end. The time that it's said to take is then the worst side's,
-and the real growth can be slower.
+widening at the end. The time that it's said to take is then the worst side's, and the real growth
+can be slower.
 
 ### The nudge
 
@@ -223,8 +223,8 @@ so that no warning is lost.
 - **It can miss a balance,** even a stable one that's upside down in a recommended design. That's
   mostly in thick air, so confirm a final design with a larger `--starts`, such as 10,000.
 - **It can mislead for a satellite that's very light for its air.** Such a file is accepted, and the
-  report gives no hint. At 1e-9 kg/m³, the box in cases/plain-box.json rightly gets 24 balances at 4
-  kg, 4 of them stable. At 100 g it gets 33. At 40 g it gets 20, none stable, and no upside-down
+  report gives no hint. At 1e-9 kg/m³, the box in cases/plain-box.json rightly gets 24 balances at
+  4 kg, 4 of them stable. At 100 g it gets 33. At 40 g it gets 20, none stable, and no upside-down
   warning.
 
 ### Some runs are slow, and some are given up
@@ -291,9 +291,9 @@ a needless error or a long wait.
   If a flight saw that, it isn't said to double.
 - *Proved:* Only the nudge can change that verdict, and only from stable to "topples". An
   upside-down balance always keeps its verdict.
-- *Proved:* Any other balance is called stable only if it was nudged and flown for all 200 orbits,
-  and each step ended with a camera error within 10° of the balance's. It topples only if a step
-  ended further off.
+- *Proved:* A balance that isn't upside down is called stable only if it was nudged and flown for
+  all 200 orbits, and each step ended with a camera error within 10° of the balance's. It topples
+  only if a step ended further off.
 - *Only tested:* The nudge has the right size and axis, and the flight of small disturbances sees
   what really happens. So **it isn't proved that every stable balance is called stable.**
 
@@ -356,9 +356,9 @@ Whatever isn't called proved above is only tested. These are the main checks.
 
 ## Working on it
 
-`stet test --fix` runs the tests, and `stet prove` proves the claims. A change has to pass `stet
-prove --thorough` and `stet test --thorough --scripts`. [NOTES.md](NOTES.md) has the rules that must
-always hold, and the smaller ones that this page leaves out.
+`stet test --fix` runs the tests, and `stet prove` proves the claims. A change has to pass
+`stet prove --thorough` and `stet test --thorough --scripts`. [NOTES.md](NOTES.md) has the rules that
+must always hold, and the smaller ones that this page leaves out.
 
 | Job | Modules in src/ |
 |-|-|
